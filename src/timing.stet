@@ -1,0 +1,97 @@
+// The pacemaker's timing parameters, and which combinations of them contradict each other.
+import json { Json }
+
+const ms_per_minute = 60_000
+
+pub type LowerRate = Int where 30 <= it <= 175
+pub type UpperRate = Int where 50 <= it <= 210
+pub type AvDelay = Int where 30 <= it <= 350
+pub type Blanking = Int where 10 <= it <= 200
+pub type Refractory = Int where 100 <= it <= 500
+
+// Each of these is in its own range, but together they may make no sense.
+pub data Parameters {
+  lower_rate_bpm: LowerRate = 60,
+  upper_rate_bpm: UpperRate = 120,
+  av_delay_ms: AvDelay = 150,               // from an atrial beat to the ventricular pace
+  atrial_blanking_ms: Blanking = 50,        // in the atrium, after an atrial beat
+  far_field_blanking_ms: Blanking = 60,     // in the atrium, after a ventricular beat
+  ventricular_blanking_ms: Blanking = 100,  // in the ventricle, after a ventricular beat
+  crosstalk_blanking_ms: Blanking = 30,     // in the ventricle, after an atrial pace
+  atrial_refractory_ms: Refractory = 250,   // after a ventricular beat (PVARP)
+  ventricular_refractory_ms: Refractory = 250,
+}
+
+pub Parameters is Json
+
+// The only parameters that a pacemaker accepts.
+pub type Settings = Parameters where contradiction_in(it) is none
+
+// The longest wait between beats. It's rounded down, so pacing is never below the lower rate.
+pub fn Parameters.lower_interval_ms(self) -> Int { ms_per_minute / @lower_rate_bpm }
+
+// The shortest wait before a pace. It's rounded up, so pacing is never above the upper rate.
+pub fn Parameters.upper_interval_ms(self) -> Int { ms_per_minute.ceil_div(@upper_rate_bpm) }
+
+pub table Contradiction       | explanation: Str {
+  rates_crossed               | "lower_rate_bpm must be below upper_rate_bpm"
+  upper_rate_unreachable      | "av_delay_ms plus atrial_refractory_ms must fit in the upper rate's interval"
+  ventricle_always_refractory | "ventricular_refractory_ms must be shorter than the upper rate's interval"
+  av_delay_all_blanked        | "crosstalk_blanking_ms must be shorter than av_delay_ms"
+  atrium_overblanked          | "far_field_blanking_ms must not outlast atrial_refractory_ms"
+  ventricle_overblanked       | "ventricular_blanking_ms must not outlast ventricular_refractory_ms"
+}
+
+pub fn contradiction_in(given: Parameters) -> Contradiction? {
+  upper_interval_ms = given.upper_interval_ms()
+  if given.lower_interval_ms() <= upper_interval_ms {
+    :rates_crossed
+  } else if given.av_delay_ms + given.atrial_refractory_ms > upper_interval_ms {
+    :upper_rate_unreachable
+  } else if given.ventricular_refractory_ms >= upper_interval_ms {
+    :ventricle_always_refractory
+  } else if given.crosstalk_blanking_ms >= given.av_delay_ms {
+    :av_delay_all_blanked
+  } else if given.far_field_blanking_ms > given.atrial_refractory_ms {
+    :atrium_overblanked
+  } else if given.ventricular_blanking_ms > given.ventricular_refractory_ms {
+    :ventricle_overblanked
+  } else {
+    none
+  }
+}
+
+// New values for some of the parameters.
+pub data Changes {
+  lower_rate_bpm: LowerRate? = none,
+  upper_rate_bpm: UpperRate? = none,
+  av_delay_ms: AvDelay? = none,
+  atrial_blanking_ms: Blanking? = none,
+  far_field_blanking_ms: Blanking? = none,
+  ventricular_blanking_ms: Blanking? = none,
+  crosstalk_blanking_ms: Blanking? = none,
+  atrial_refractory_ms: Refractory? = none,
+  ventricular_refractory_ms: Refractory? = none,
+}
+
+pub Changes is Json
+
+// The changes are judged together, so one may be allowed only because of another.
+pub fn Changes.applied_to(self, base: Settings) -> Settings fails Contradiction {
+  changed = Parameters {
+    lower_rate_bpm: @lower_rate_bpm else base.lower_rate_bpm,
+    upper_rate_bpm: @upper_rate_bpm else base.upper_rate_bpm,
+    av_delay_ms: @av_delay_ms else base.av_delay_ms,
+    atrial_blanking_ms: @atrial_blanking_ms else base.atrial_blanking_ms,
+    far_field_blanking_ms: @far_field_blanking_ms else base.far_field_blanking_ms,
+    ventricular_blanking_ms: @ventricular_blanking_ms else base.ventricular_blanking_ms,
+    crosstalk_blanking_ms: @crosstalk_blanking_ms else base.crosstalk_blanking_ms,
+    atrial_refractory_ms: @atrial_refractory_ms else base.atrial_refractory_ms,
+    ventricular_refractory_ms: @ventricular_refractory_ms else base.ventricular_refractory_ms,
+  }
+
+  if contradiction_in(changed) is some(contradiction) { fail contradiction }
+  changed
+}
+
+pub const nominal: Settings = Parameters {}

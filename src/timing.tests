@@ -1,0 +1,48 @@
+fn judge(changes: Changes) -> Contradiction? {
+  _ = changes.applied_to(nominal) catch contradiction { return contradiction }
+  none
+}
+
+test "intervals are rounded toward the safe side" {
+  parameters = Parameters { lower_rate_bpm: 70, upper_rate_bpm: 130 }
+  expect parameters.lower_interval_ms() == 857
+  expect parameters.upper_interval_ms() == 462
+}
+
+test "the rates are crossed just when the lower isn't below the upper" {
+  for lower_rate_bpm in 30..=175 {
+    for upper_rate_bpm in 50..=210 {
+      found = judge(Changes { lower_rate_bpm, upper_rate_bpm })
+      expect (found == :rates_crossed) == (lower_rate_bpm >= upper_rate_bpm)
+    }
+  }
+}
+
+test "each contradiction begins at an exact millisecond" {
+  expect judge(Changes { av_delay_ms: 250 }) is none
+  expect judge(Changes { av_delay_ms: 251 }) == :upper_rate_unreachable
+
+  expect judge(Changes { ventricular_refractory_ms: 499 }) is none
+  expect judge(Changes { ventricular_refractory_ms: 500 }) == :ventricle_always_refractory
+
+  expect judge(Changes { crosstalk_blanking_ms: 149 }) is none
+  expect judge(Changes { crosstalk_blanking_ms: 150 }) == :av_delay_all_blanked
+
+  expect judge(Changes { far_field_blanking_ms: 150, atrial_refractory_ms: 150 }) is none
+  expect judge(Changes { far_field_blanking_ms: 151, atrial_refractory_ms: 150 })
+    == :atrium_overblanked
+
+  expect judge(Changes { ventricular_blanking_ms: 150, ventricular_refractory_ms: 150 }) is none
+  expect judge(Changes { ventricular_blanking_ms: 151, ventricular_refractory_ms: 150 })
+    == :ventricle_overblanked
+}
+
+test "changes are judged together" {
+  expect judge(Changes { lower_rate_bpm: 125 }) == :rates_crossed
+  expect judge(Changes { lower_rate_bpm: 125, upper_rate_bpm: 140 }) is none
+}
+
+test "every parameter can be changed, and keeps its value otherwise" (a: Settings, b: Settings) {
+  expect json.decode_strict<Changes>(json.encode(b)).applied_to(a) == b
+  expect Changes {}.applied_to(a) == a
+}
