@@ -1,0 +1,16 @@
+// What passes between the heart and the pacemaker, and the labels that a console sees it by.
+
+// The chambers in which something happens during one millisecond.
+pub data Pulses { atrium: Bool = false, ventricle: Bool = false }
+
+pub table Label          | code: Str {
+  atrial_pace            | "AP"
+  atrial_sense           | "AS"
+  atrial_refractory      | "AR"
+  atrial_blanked         | "AB"
+  ventricular_pace       | "VP"
+  ventricular_sense      | "VS"
+  ventricular_refractory | "VR"
+  ventricular_blanked    | "VB"
+  settings_changed       | "SET"
+}

@@ -1,0 +1,130 @@
+// The pacemaker's timers, run a millisecond at a time.
+//
+// A cycle runs from one ventricular beat to the next, and has at most one atrial beat. Each timer
+// is worked out from the time of a beat and the cycle's settings.
+import ./channel { Channel, Verdict }
+import ./events { Label, Pulses }
+import ./timing { Settings }
+
+type Phase =
+  | awaiting_atrium  // The cycle has had no atrial beat yet.
+  | tracking         // The ventricle is to follow an atrial beat that was sensed.
+  | at_lower_rate    // The atrium has beaten, and the ventricle is paced at the lower rate.
+
+pub type Pacemaker {
+  pub readonly now_ms: Int = 0,
+  pub readonly settings: Settings,
+  pub readonly atrium: Channel = Channel(),
+  pub readonly ventricle: Channel = Channel(),
+  phase: Phase = :awaiting_atrium,
+}
+
+// What the pacemaker did in one millisecond.
+pub data Tick {
+  atrial_signal: Verdict? = none,
+  ventricular_signal: Verdict? = none,
+  paces: Pulses = Pulses {},
+  has_new_settings: Bool = false,
+}
+
+// A new pacemaker acts as if both chambers had beaten at 0 ms.
+pub fn Pacemaker.new(settings: Settings) -> Pacemaker {
+  var pacemaker = Pacemaker { settings }
+  pacemaker.begin_cycle(settings)
+  pacemaker
+}
+
+// Runs the next millisecond. If it has a ventricular beat, the next cycle uses `next_settings`.
+// Signals come before paces, so a beat that arrives just as its pace is due still prevents it.
+pub fn Pacemaker.step(edit self, signals: Pulses, next_settings: Settings) -> Tick {
+  @now_ms += 1
+  var tick = Tick {}
+  if signals.atrium { tick.atrial_signal = @hear_atrium() }
+  if signals.ventricle { tick.ventricular_signal = @hear_ventricle() }
+
+  if tick.ventricular_signal != :believed {
+    tick.paces.atrium = @phase is :awaiting_atrium and @now_ms >= @atrial_pace_due_ms()
+    if tick.paces.atrium { @pace_atrium() }
+    tick.paces.ventricle = @now_ms >= @ventricular_pace_due_ms()
+  }
+
+  if tick.ventricular_signal == :believed or tick.paces.ventricle {
+    tick.has_new_settings = next_settings != @settings
+    @begin_cycle(next_settings)
+  }
+
+  tick
+}
+
+// The atrium is paced one AV delay before the ventricle would be. But if the last cycle ended soon
+// after its atrial beat, that could break the upper rate, so the pace may have to wait.
+fn Pacemaker.atrial_pace_due_ms(self) -> Int {
+  max(
+    @ventricle.last_beat_ms + @settings.lower_interval_ms() - @settings.av_delay_ms,
+    @atrium.last_beat_ms + @settings.upper_interval_ms(),
+  )
+}
+
+// The AV delay stretches or shrinks to keep the ventricle between the two rates.
+fn Pacemaker.ventricular_pace_due_ms(self) -> Int {
+  earliest = @ventricle.last_beat_ms + @settings.upper_interval_ms()
+  latest = @ventricle.last_beat_ms + @settings.lower_interval_ms()
+  match @phase {
+    :tracking => (@atrium.last_beat_ms + @settings.av_delay_ms).clamp(earliest, latest)
+    :awaiting_atrium | :at_lower_rate => latest
+  }
+}
+
+fn Pacemaker.hear_atrium(edit self) -> Verdict {
+  is_refractory = @phase is not :awaiting_atrium
+    or @now_ms < @ventricle.last_beat_ms + @settings.atrial_refractory_ms
+  verdict = @atrium.hear(@now_ms, is_refractory)
+  if verdict is :believed {
+    @atrium.record_beat(@now_ms, @settings.atrial_blanking_ms)
+    @phase = :tracking
+  }
+
+  verdict
+}
+
+fn Pacemaker.hear_ventricle(self) -> Verdict {
+  is_refractory = @now_ms < @ventricle.last_beat_ms + @settings.ventricular_refractory_ms
+  @ventricle.hear(@now_ms, is_refractory)
+}
+
+fn Pacemaker.pace_atrium(edit self) {
+  @atrium.record_beat(@now_ms, @settings.atrial_blanking_ms)
+  @ventricle.blank(@now_ms, @settings.crosstalk_blanking_ms)
+  @phase = :at_lower_rate
+}
+
+// Starts the timers that follow a ventricular beat. Nothing else changes the settings.
+fn Pacemaker.begin_cycle(edit self, settings: Settings) {
+  @settings = settings
+  @ventricle.record_beat(@now_ms, settings.ventricular_blanking_ms)
+  @atrium.blank(@now_ms, settings.far_field_blanking_ms)
+  @phase = :awaiting_atrium
+}
+
+table atrial_label(verdict: Verdict) -> Label {
+  :believed   => :atrial_sense
+  :refractory => :atrial_refractory
+  :blanked    => :atrial_blanked
+}
+
+table ventricular_label(verdict: Verdict) -> Label {
+  :believed   => :ventricular_sense
+  :refractory => :ventricular_refractory
+  :blanked    => :ventricular_blanked
+}
+
+// Lists what happened, in order.
+pub fn Tick.labels(self) -> List<Label> {
+  var labels = List<Label>()
+  if @atrial_signal is some(verdict) { labels.push(atrial_label(verdict)) }
+  if @ventricular_signal is some(verdict) { labels.push(ventricular_label(verdict)) }
+  if @paces.atrium { labels.push(:atrial_pace) }
+  if @paces.ventricle { labels.push(:ventricular_pace) }
+  if @has_new_settings { labels.push(:settings_changed) }
+  labels
+}
