@@ -7,10 +7,12 @@ pub table Label          | code: Str {
   atrial_pace            | "AP"
   atrial_sense           | "AS"
   atrial_refractory      | "AR"
+  atrial_noise           | "AN"
   atrial_blanked         | "AB"
   ventricular_pace       | "VP"
   ventricular_sense      | "VS"
   ventricular_refractory | "VR"
+  ventricular_noise      | "VN"
   ventricular_blanked    | "VB"
   settings_changed       | "SET"
 }

@@ -78,43 +78,45 @@ fn Pacemaker.ventricular_pace_due_ms(self) -> Int {
 fn Pacemaker.hear_atrium(edit self) -> Verdict {
   is_refractory = @phase is not :awaiting_atrium
     or @now_ms < @ventricle.last_beat_ms + @settings.atrial_refractory_ms
-  verdict = @atrium.hear(@now_ms, is_refractory)
+  verdict = @atrium.hear(@now_ms, is_refractory, @settings.noise_window_ms)
   if verdict is :believed {
-    @atrium.record_beat(@now_ms, @settings.atrial_blanking_ms)
+    @atrium.record_beat(@now_ms, @settings.atrial_blanking_ms, @settings.noise_window_ms)
     @phase = :tracking
   }
 
   verdict
 }
 
-fn Pacemaker.hear_ventricle(self) -> Verdict {
+fn Pacemaker.hear_ventricle(edit self) -> Verdict {
   is_refractory = @now_ms < @ventricle.last_beat_ms + @settings.ventricular_refractory_ms
-  @ventricle.hear(@now_ms, is_refractory)
+  @ventricle.hear(@now_ms, is_refractory, @settings.noise_window_ms)
 }
 
 fn Pacemaker.pace_atrium(edit self) {
-  @atrium.record_beat(@now_ms, @settings.atrial_blanking_ms)
-  @ventricle.blank(@now_ms, @settings.crosstalk_blanking_ms)
+  @atrium.record_beat(@now_ms, @settings.atrial_blanking_ms, @settings.noise_window_ms)
+  @ventricle.blank(@now_ms, @settings.crosstalk_blanking_ms, @settings.noise_window_ms)
   @phase = :at_lower_rate
 }
 
 // Starts the timers that follow a ventricular beat. Nothing else changes the settings.
 fn Pacemaker.begin_cycle(edit self, settings: Settings) {
   @settings = settings
-  @ventricle.record_beat(@now_ms, settings.ventricular_blanking_ms)
-  @atrium.blank(@now_ms, settings.far_field_blanking_ms)
+  @ventricle.record_beat(@now_ms, settings.ventricular_blanking_ms, settings.noise_window_ms)
+  @atrium.blank(@now_ms, settings.far_field_blanking_ms, settings.noise_window_ms)
   @phase = :awaiting_atrium
 }
 
 table atrial_label(verdict: Verdict) -> Label {
   :believed   => :atrial_sense
   :refractory => :atrial_refractory
+  :noise      => :atrial_noise
   :blanked    => :atrial_blanked
 }
 
 table ventricular_label(verdict: Verdict) -> Label {
   :believed   => :ventricular_sense
   :refractory => :ventricular_refractory
+  :noise      => :ventricular_noise
   :blanked    => :ventricular_blanked
 }
 

@@ -67,3 +67,34 @@ test "new settings wait for the end of the cycle, and then all apply" {
   next_settings = Parameters { lower_rate_bpm: 100, av_delay_ms: 200, upper_rate_bpm: 130 }
   expect strip(1600, next_settings: next_settings) == "850 AP, 1000 VP, 1000 SET, 1400 AP, 1600 VP"
 }
+
+test "a signal is noise until a whole window has passed since the last one" {
+  expect strip(400, ventricular: [220, 269, 318, 368]) == "220 VR, 269 VN, 318 VN, 368 VS"
+  expect strip(400, atrial: [220, 269, 318, 368]) == "220 AR, 269 AN, 318 AN, 368 AS"
+}
+
+test "a blanked signal doesn't open the noise window" {
+  expect strip(200, ventricular: [99, 100]) == "99 VB, 100 VR"
+}
+
+test "a noise window that blanking interrupts starts again afterward" {
+  expect strip(500, ventricular: [300, 449]) == "300 VS, 449 VN"
+  expect strip(500, ventricular: [300, 450]) == "300 VS, 450 VR"
+}
+
+test "steady noise passes for one beat at most, and then pacing goes on through it" (
+  settings: Settings,
+  start_ms: u8,
+  gap: u8,
+) {
+  period_ms = 1 + Int(gap) % (settings.noise_window_ms - 1)
+  var pacemaker = Pacemaker(settings), false_beats = 0, paces = 0
+  for at in 1..=(start_ms + 11 * settings.lower_interval_ms()) {
+    is_noisy = at >= start_ms and at % period_ms == 0
+    tick = pacemaker.step(Pulses { ventricle: is_noisy }, settings)
+    if tick.ventricular_signal == :believed { false_beats += 1 }
+    if tick.paces.ventricle { paces += 1 }
+  }
+
+  expect false_beats <= 1 and paces >= 10
+}

@@ -8,6 +8,7 @@ pub type UpperRate = Int where 50 <= it <= 210
 pub type AvDelay = Int where 30 <= it <= 350
 pub type Blanking = Int where 10 <= it <= 200
 pub type Refractory = Int where 100 <= it <= 500
+pub type NoiseWindow = Int where 10 <= it <= 100
 
 // Each of these is in its own range, but together they may make no sense.
 pub data Parameters {
@@ -20,6 +21,7 @@ pub data Parameters {
   crosstalk_blanking_ms: Blanking = 30,     // in the ventricle, after an atrial pace
   atrial_refractory_ms: Refractory = 250,   // after a ventricular beat (PVARP)
   ventricular_refractory_ms: Refractory = 250,
+  noise_window_ms: NoiseWindow = 50,  // A signal this soon after another is noise.
 }
 
 pub Parameters is Json
@@ -72,6 +74,7 @@ pub data Changes {
   crosstalk_blanking_ms: Blanking? = none,
   atrial_refractory_ms: Refractory? = none,
   ventricular_refractory_ms: Refractory? = none,
+  noise_window_ms: NoiseWindow? = none,
 }
 
 pub Changes is Json
@@ -88,6 +91,7 @@ pub fn Changes.applied_to(self, base: Settings) -> Settings fails Contradiction 
     crosstalk_blanking_ms: @crosstalk_blanking_ms else base.crosstalk_blanking_ms,
     atrial_refractory_ms: @atrial_refractory_ms else base.atrial_refractory_ms,
     ventricular_refractory_ms: @ventricular_refractory_ms else base.ventricular_refractory_ms,
+    noise_window_ms: @noise_window_ms else base.noise_window_ms,
   }
 
   if contradiction_in(changed) is some(contradiction) { fail contradiction }
