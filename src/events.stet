@@ -14,5 +14,7 @@ pub table Label          | code: Str {
   ventricular_refractory | "VR"
   ventricular_noise      | "VN"
   ventricular_blanked    | "VB"
+  mode_switch_on         | "MS_ON"
+  mode_switch_off        | "MS_OFF"
   settings_changed       | "SET"
 }

@@ -4,6 +4,7 @@
 // is worked out from the time of a beat and the cycle's settings.
 import ./channel { Channel, Verdict }
 import ./events { Label, Pulses }
+import ./rate_watch { RateWatch }
 import ./timing { Settings }
 
 type Phase =
@@ -16,14 +17,19 @@ pub type Pacemaker {
   pub readonly settings: Settings,
   pub readonly atrium: Channel = Channel(),
   pub readonly ventricle: Channel = Channel(),
+  atrial_rate: RateWatch = RateWatch(),
   phase: Phase = :awaiting_atrium,
 }
+
+// The usual pacing codes. The ventricle follows the atrium in DDD, and doesn't in DDI.
+pub type Mode = ddd | ddi
 
 // What the pacemaker did in one millisecond.
 pub data Tick {
   atrial_signal: Verdict? = none,
   ventricular_signal: Verdict? = none,
   paces: Pulses = Pulses {},
+  new_mode: Mode? = none,
   has_new_settings: Bool = false,
 }
 
@@ -34,10 +40,15 @@ pub fn Pacemaker.new(settings: Settings) -> Pacemaker {
   pacemaker
 }
 
+pub fn Pacemaker.mode(self) -> Mode {
+  if @atrial_rate.is_racing { :ddi } else { :ddd }
+}
+
 // Runs the next millisecond. If it has a ventricular beat, the next cycle uses `next_settings`.
 // Signals come before paces, so a beat that arrives just as its pace is due still prevents it.
 pub fn Pacemaker.step(edit self, signals: Pulses, next_settings: Settings) -> Tick {
   @now_ms += 1
+  mode_before = @mode()
   var tick = Tick {}
   if signals.atrium { tick.atrial_signal = @hear_atrium() }
   if signals.ventricle { tick.ventricular_signal = @hear_ventricle() }
@@ -53,6 +64,7 @@ pub fn Pacemaker.step(edit self, signals: Pulses, next_settings: Settings) -> Ti
     @begin_cycle(next_settings)
   }
 
+  if @mode() != mode_before { tick.new_mode = @mode() }
   tick
 }
 
@@ -84,6 +96,9 @@ fn Pacemaker.hear_atrium(edit self) -> Verdict {
     @phase = :tracking
   }
 
+  // Most of a racing atrium's beats are refractory, so those have to count too.
+  if verdict is :believed | :refractory { @atrial_rate.count_signal(@now_ms, @settings) }
+  if @phase is :tracking and @mode() is :ddi { @phase = :at_lower_rate }
   verdict
 }
 
@@ -95,6 +110,7 @@ fn Pacemaker.hear_ventricle(edit self) -> Verdict {
 fn Pacemaker.pace_atrium(edit self) {
   @atrium.record_beat(@now_ms, @settings.atrial_blanking_ms, @settings.noise_window_ms)
   @ventricle.blank(@now_ms, @settings.crosstalk_blanking_ms, @settings.noise_window_ms)
+  @atrial_rate.count_pace(@now_ms)
   @phase = :at_lower_rate
 }
 
@@ -120,6 +136,11 @@ table ventricular_label(verdict: Verdict) -> Label {
   :blanked    => :ventricular_blanked
 }
 
+table mode_label(new_mode: Mode) -> Label {
+  :ddi => :mode_switch_on
+  :ddd => :mode_switch_off
+}
+
 // Lists what happened, in order.
 pub fn Tick.labels(self) -> List<Label> {
   var labels = List<Label>()
@@ -127,6 +148,7 @@ pub fn Tick.labels(self) -> List<Label> {
   if @ventricular_signal is some(verdict) { labels.push(ventricular_label(verdict)) }
   if @paces.atrium { labels.push(:atrial_pace) }
   if @paces.ventricle { labels.push(:ventricular_pace) }
+  if @new_mode is some(mode) { labels.push(mode_label(mode)) }
   if @has_new_settings { labels.push(:settings_changed) }
   labels
 }

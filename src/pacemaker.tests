@@ -98,3 +98,41 @@ test "steady noise passes for one beat at most, and then pacing goes on through 
 
   expect false_beats <= 1 and paces >= 10
 }
+
+fn beats(first_ms: Int, interval_ms: Int, count: Size) -> List<Int> {
+  List.filled_by(count, i => first_ms + i * interval_ms)
+}
+
+// Keeps only the events whose code has one of the given parts.
+fn only(events: Str, parts: [Str]) -> Text {
+  events.split(',').filter(entry => parts.any(part => entry.contains(part))).join(",").trim()
+}
+
+test "after eight fast beats the ventricle stops following, and drops to the lower rate" {
+  expect only(strip(4500, atrial: beats(400, 250, 20)), ["VP", "MS"])
+    == "550 VP, 1050 VP, 1550 VP, 2050 VP, 2400 MS_ON, 3050 VP, 4050 VP"
+}
+
+test "seven fast beats don't switch the mode" {
+  expect only(strip(5000, atrial: beats(400, 250, 8)), ["MS"]) == ""
+}
+
+test "a beat is fast only if it's above the mode switch rate" {
+  settings = Parameters { mode_switch_rate_bpm: 240 }
+  expect only(strip(9000, atrial: beats(400, 250, 30), settings: settings), ["MS"]) == ""
+  expect only(strip(3000, atrial: beats(400, 249, 9), settings: settings), ["MS"]) == "2392 MS_ON"
+}
+
+test "following resumes with the eighth slow beat" {
+  events = strip(10_800, atrial: beats(400, 250, 9) + beats(3500, 1000, 8))
+  expect only(events, ["MS"]) == "2400 MS_ON, 10500 MS_OFF"
+  expect events.ends_with("9500 AS, 10050 VP, 10500 AS, 10500 MS_OFF, 10650 VP")
+}
+
+test "atrial paces count as slow beats" {
+  expect only(strip(12_000, atrial: beats(400, 250, 9)), ["MS"]) == "2400 MS_ON, 10900 MS_OFF"
+}
+
+test "atrial noise isn't taken for racing" {
+  expect only(strip(5000, atrial: beats(400, 20, 300)), ["MS", "AS"]) == "400 AS"
+}

@@ -5,6 +5,7 @@ const ms_per_minute = 60_000
 
 pub type LowerRate = Int where 30 <= it <= 175
 pub type UpperRate = Int where 50 <= it <= 210
+pub type ModeSwitchRate = Int where 100 <= it <= 300
 pub type AvDelay = Int where 30 <= it <= 350
 pub type Blanking = Int where 10 <= it <= 200
 pub type Refractory = Int where 100 <= it <= 500
@@ -14,12 +15,13 @@ pub type NoiseWindow = Int where 10 <= it <= 100
 pub data Parameters {
   lower_rate_bpm: LowerRate = 60,
   upper_rate_bpm: UpperRate = 120,
-  av_delay_ms: AvDelay = 150,               // from an atrial beat to the ventricular pace
-  atrial_blanking_ms: Blanking = 50,        // in the atrium, after an atrial beat
-  far_field_blanking_ms: Blanking = 60,     // in the atrium, after a ventricular beat
-  ventricular_blanking_ms: Blanking = 100,  // in the ventricle, after a ventricular beat
-  crosstalk_blanking_ms: Blanking = 30,     // in the ventricle, after an atrial pace
-  atrial_refractory_ms: Refractory = 250,   // after a ventricular beat (PVARP)
+  mode_switch_rate_bpm: ModeSwitchRate = 175,  // An atrium that's faster than this is racing.
+  av_delay_ms: AvDelay = 150,                  // from an atrial beat to the ventricular pace
+  atrial_blanking_ms: Blanking = 50,           // in the atrium, after an atrial beat
+  far_field_blanking_ms: Blanking = 60,        // in the atrium, after a ventricular beat
+  ventricular_blanking_ms: Blanking = 100,     // in the ventricle, after a ventricular beat
+  crosstalk_blanking_ms: Blanking = 30,        // in the ventricle, after an atrial pace
+  atrial_refractory_ms: Refractory = 250,      // after a ventricular beat (PVARP)
   ventricular_refractory_ms: Refractory = 250,
   noise_window_ms: NoiseWindow = 50,  // A signal this soon after another is noise.
 }
@@ -35,8 +37,14 @@ pub fn Parameters.lower_interval_ms(self) -> Int { ms_per_minute / @lower_rate_b
 // The shortest wait before a pace. It's rounded up, so pacing is never above the upper rate.
 pub fn Parameters.upper_interval_ms(self) -> Int { ms_per_minute.ceil_div(@upper_rate_bpm) }
 
+pub fn Parameters.is_racing_interval(self, interval_ms: Int) -> Bool {
+  interval_ms < ms_per_minute.ceil_div(@mode_switch_rate_bpm)
+}
+
 pub table Contradiction       | explanation: Str {
   rates_crossed               | "lower_rate_bpm must be below upper_rate_bpm"
+  mode_switch_too_low         | "mode_switch_rate_bpm must be above upper_rate_bpm"
+  racing_unheard              | "atrial_blanking_ms plus noise_window_ms must be shorter than the mode switch rate's interval"
   upper_rate_unreachable      | "av_delay_ms plus atrial_refractory_ms must fit in the upper rate's interval"
   ventricle_always_refractory | "ventricular_refractory_ms must be shorter than the upper rate's interval"
   av_delay_all_blanked        | "crosstalk_blanking_ms must be shorter than av_delay_ms"
@@ -48,6 +56,10 @@ pub fn contradiction_in(given: Parameters) -> Contradiction? {
   upper_interval_ms = given.upper_interval_ms()
   if given.lower_interval_ms() <= upper_interval_ms {
     :rates_crossed
+  } else if given.mode_switch_rate_bpm <= given.upper_rate_bpm {
+    :mode_switch_too_low
+  } else if not given.is_racing_interval(given.atrial_blanking_ms + given.noise_window_ms) {
+    :racing_unheard
   } else if given.av_delay_ms + given.atrial_refractory_ms > upper_interval_ms {
     :upper_rate_unreachable
   } else if given.ventricular_refractory_ms >= upper_interval_ms {
@@ -67,6 +79,7 @@ pub fn contradiction_in(given: Parameters) -> Contradiction? {
 pub data Changes {
   lower_rate_bpm: LowerRate? = none,
   upper_rate_bpm: UpperRate? = none,
+  mode_switch_rate_bpm: ModeSwitchRate? = none,
   av_delay_ms: AvDelay? = none,
   atrial_blanking_ms: Blanking? = none,
   far_field_blanking_ms: Blanking? = none,
@@ -84,6 +97,7 @@ pub fn Changes.applied_to(self, base: Settings) -> Settings fails Contradiction 
   changed = Parameters {
     lower_rate_bpm: @lower_rate_bpm else base.lower_rate_bpm,
     upper_rate_bpm: @upper_rate_bpm else base.upper_rate_bpm,
+    mode_switch_rate_bpm: @mode_switch_rate_bpm else base.mode_switch_rate_bpm,
     av_delay_ms: @av_delay_ms else base.av_delay_ms,
     atrial_blanking_ms: @atrial_blanking_ms else base.atrial_blanking_ms,
     far_field_blanking_ms: @far_field_blanking_ms else base.far_field_blanking_ms,

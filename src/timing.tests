@@ -18,7 +18,13 @@ test "the rates are crossed just when the lower isn't below the upper" {
   }
 }
 
-test "each contradiction begins at an exact millisecond" {
+test "each contradiction begins at an exact value" {
+  expect judge(Changes { mode_switch_rate_bpm: 121 }) is none
+  expect judge(Changes { mode_switch_rate_bpm: 120 }) == :mode_switch_too_low
+
+  expect judge(Changes { mode_switch_rate_bpm: 300, atrial_blanking_ms: 149 }) is none
+  expect judge(Changes { mode_switch_rate_bpm: 300, atrial_blanking_ms: 150 }) == :racing_unheard
+
   expect judge(Changes { av_delay_ms: 250 }) is none
   expect judge(Changes { av_delay_ms: 251 }) == :upper_rate_unreachable
 

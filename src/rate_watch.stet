@@ -1,0 +1,27 @@
+// Decides whether the atrium is racing.
+//
+// A fast beat adds one to a score, and any other takes one off. Racing begins when the score is
+// full and ends when it's empty, so a few odd beats change nothing in either direction.
+import ./timing { Settings }
+
+const full_score = 8
+
+type Score = Int where 0 <= it <= full_score
+
+pub type RateWatch { last_beat_ms: Int = 0, score: Score = 0, pub readonly is_racing: Bool = false }
+
+pub fn RateWatch.new() -> RateWatch { RateWatch {} }
+
+pub fn RateWatch.count_signal(edit self, now_ms: Int, settings: Settings) {
+  @count(now_ms, settings.is_racing_interval(now_ms - @last_beat_ms))
+}
+
+// An atrium that needs pacing isn't racing.
+pub fn RateWatch.count_pace(edit self, now_ms: Int) { @count(now_ms, is_fast: false) }
+
+fn RateWatch.count(edit self, now_ms: Int, is_fast: Bool) {
+  @last_beat_ms = now_ms
+  @score = if is_fast { min(@score + 1, full_score) } else { max(@score - 1, 0) }
+  if @score == full_score { @is_racing = true }
+  if @score == 0 { @is_racing = false }
+}
