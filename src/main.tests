@@ -1,10 +1,11 @@
 // These tests run the real main on a simulated network and clock.
+import json
 import server/scenarios { checkpoint, send_sigterm, wait, write_bytes }
 import ./protocol { frame }
 
 with scenarios
 
-const ok = `{"type":"ok"}`
+const ok = `{"type":"ok","at_ms":0}`
 const ping = `{"type":"ping"}`
 
 fn with_server(scenario: fn()) {
@@ -93,5 +94,91 @@ test "a shutdown doesn't wait for an idle console" {
     send_sigterm()
     expect since.exit_codes() == [0]
     expect receive("a") == [`{"type":"goodbye","reason":"shutdown"}`]
+  })
+}
+
+// Sends a request that has to be accepted.
+fn tell(console: Str, request: Str) { expect ask(console, request).starts_with(`{"type":"ok"`) }
+
+fn advance_by(duration_ms: Int) -> Text { "\{\"type\":\"advance\",\"duration_ms\":{duration_ms}}" }
+
+fn status() -> protocol.Status {
+  :status(found) = json.decode<protocol.Message>(ask("observer", `{"type":"status"}`))
+    else panic("expected a status")
+  found
+}
+
+// Returns the counters that aren't zero, as in "AS=2 VS=1".
+fn counters() -> Text {
+  :counters(found) = json.decode<protocol.Message>(ask("observer", `{"type":"counters"}`))
+    else panic("expected counters")
+  found.counts.filter_map((code, n) => if n > 0 { "{code}={n}" } else { none }).join(" ")
+}
+
+test "a healthy heart isn't paced, and the counters can be cleared" {
+  with_server(() => {
+    expect ask("a", advance_by(60_000)) == `{"type":"ok","at_ms":60000}`
+    expect counters() == "AS=75 VS=74"
+    tell("a", `{"type":"clear_counters"}`)
+    expect ask("a", `{"type":"counters"}`)
+      == `{"type":"counters","at_ms":60000,"counts":{"AP":0,`
+        + `"AS":0,"AR":0,"AN":0,"AB":0,"VP":0,"VS":0,"VR":0,"VN":0,"VB":0,"MS_ON":0,"MS_OFF":0,"SET":0}}`
+  })
+}
+
+test "a pause is paced through" {
+  with_server(() => {
+    tell("a", `{"type":"pause","chamber":"both","duration_ms":5000}`)
+    tell("a", advance_by(5000))
+    expect counters() == "AP=5 VP=5"
+  })
+}
+
+test "a blocked heart's ventricle is paced after each atrial beat" {
+  with_server(() => {
+    tell("a", `{"type":"set_heart","sinus_interval_ms":600,"av_block":true}`)
+    tell("a", advance_by(6150))
+    expect counters() == "AS=10 VP=10"
+    expect status().heart.sinus_interval_ms == 600
+  })
+}
+
+test "a racing atrium switches the mode until it's calmed" {
+  with_server(() => {
+    tell("a", `{"type":"race","chamber":"atrium","interval_ms":250,"duration_ms":600000}`)
+    tell("a", advance_by(5000))
+    expect status().mode == :ddi
+    tell("a", `{"type":"calm","chamber":"atrium"}`)
+    tell("a", advance_by(10_000))
+    expect status().mode == :ddd
+  })
+}
+
+test "noise doesn't stop a blocked heart from being paced" {
+  with_server(() => {
+    tell("a", `{"type":"set_heart","av_block":true}`)
+    tell("a", `{"type":"noise","chamber":"ventricle","duration_ms":5000}`)
+    tell("a", advance_by(5000))
+    expect counters() == "AS=6 VP=6 VR=1 VN=217 VB=32"
+  })
+}
+
+test "an extra beat lands on the next millisecond" {
+  with_server(() => {
+    tell("a", advance_by(98))
+    for _ in 0..2 {
+      tell("a", `{"type":"extra_beat","chamber":"ventricle"}`)
+      tell("a", advance_by(1))
+    }
+
+    expect counters() == "VR=1 VB=1"
+  })
+}
+
+test "a number that's out of range is refused by name" {
+  with_server(() => {
+    reply = ask("a", advance_by(each(-1, 0, 60_001)))
+    expect is_refused(reply, "bad_request") and reply.contains("duration_ms")
+    expect status().at_ms == 0
   })
 }

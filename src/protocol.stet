@@ -1,17 +1,50 @@
 // What goes over the wire. A frame is a two-byte, big-endian size, and then that many bytes, which
 // hold one JSON object.
 import json { Json }
+import ./heart { BeatInterval, Milliseconds, NoiseInterval, Rhythm, Site }
+import ./pacemaker { Mode }
+import ./timing { Parameters }
 
 pub const header_size = 2
 pub const max_request_size = 4096
 
-pub data NoFields {}
-pub type Request = ping(NoFields)
+pub type Request =
+  | ping
+  | status
+  | counters
+  | clear_counters
+  | advance(Advance)
+  | set_heart(Rhythm)
+  | pause(Pause)
+  | race(Race)
+  | noise(Noise)
+  | extra_beat(Target)
+  | calm(Target)
+
 pub Request is Json { tag = :member("type") }
 
-// Each request gets one `ok` or `error`. A `goodbye` is the last frame of a connection.
-pub type Message = ok | error(Refusal) | goodbye(Goodbye)
+// An advance holds up the other consoles while it runs, so one request covers a minute at most.
+pub type AdvanceDuration = Int where 1 <= it <= 60_000
+
+pub data Advance { duration_ms: AdvanceDuration }
+pub data Pause { chamber: Site, duration_ms: Milliseconds }
+pub data Race { chamber: Site, interval_ms: BeatInterval, duration_ms: Milliseconds }
+pub data Noise { chamber: Site, interval_ms: NoiseInterval = 20, duration_ms: Milliseconds }
+pub data Target { chamber: Site }
+
+// Each request gets exactly one of the first four. A `goodbye` is a connection's last frame.
+pub type Message =
+  | ok(Done)
+  | status(Status)
+  | counters(Counters)
+  | error(Refusal)
+  | goodbye(Goodbye)
+
 pub Message is Json { tag = :member("type") }
+
+pub data Done { at_ms: Int }
+pub data Status { at_ms: Int, mode: Mode, active: Parameters, heart: Rhythm }
+pub data Counters { at_ms: Int, counts: Map<Text, Int> }
 
 pub type RefusalCode = bad_request
 pub data Refusal { code: RefusalCode, message: Text }

@@ -1,7 +1,9 @@
 // Handles one console's connection: it reads each frame, runs the request, and sends the reply.
 import net
-import tasks
+import shared_state
 import server/listener
+import ./bench { Shared }
+import ./commands
 import ./protocol { Goodbye, GoodbyeReason, Message, Request, header_size, max_request_size }
 
 pub const options: listener.Options = listener.Options {
@@ -24,9 +26,7 @@ pub fn handle_connection(edit connection: listener.Connection) fails listener.En
 }
 
 fn run_request(request: Request) -> Message {
-  match request {
-    :ping(_) => :ok
-  }
+  shared_state.change(Shared, (state, _) => commands.run(edit state, request))
 }
 
 fn goodbye(reason: GoodbyeReason) -> List<u8> { Message.goodbye(Goodbye { reason }).framed() }

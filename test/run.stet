@@ -13,6 +13,9 @@ fn main() {
 
   console = net.connect("127.0.0.1", port)
   console.add(concat(["\0\x0f", `{"type":"ping"}`]))
-  if not (console.next() else []).ends_with(`{"type":"ok"}`) { panic("no reply to a ping") }
+  if not (console.next() else []).ends_with(`{"type":"ok","at_ms":0}`) {
+    panic("no reply to a ping")
+  }
+
   if exec.stop(server, :term, 10s) is not :exited(0) { panic("the server didn't stop cleanly") }
 }

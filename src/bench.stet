@@ -1,0 +1,43 @@
+// The pacemaker wired to the heart. There's one bench, which all consoles share.
+import shared_state { SharedState }
+import ./events { Label }
+import ./heart { Disturbance, Heart, Rhythm, Site }
+import ./pacemaker { Pacemaker }
+import ./timing
+
+pub shared port Shared = SharedState<Bench>
+
+pub type Bench {
+  pub readonly pacemaker: Pacemaker = Pacemaker(timing.nominal),
+  pub readonly heart: Heart = Heart(),
+  counts: Map<Label, Int> = Map(),
+}
+
+pub fn Bench.new() -> Bench { Bench {} }
+
+pub fn new_shared() -> SharedState<Bench> { shared_state.new(Bench()) }
+
+pub fn Bench.now_ms(self) -> Int { @pacemaker.now_ms }
+
+pub fn Bench.run_until(edit self, end_ms: Int) {
+  while @now_ms() < end_ms { @step() }
+}
+
+fn Bench.step(edit self) {
+  now_ms = @now_ms() + 1
+  signals = @heart.step(now_ms)
+  tick = @pacemaker.step(signals, timing.nominal)
+  @heart.contract(now_ms, tick.paces)
+  for label in tick.labels() { @counts.increment(label) }
+}
+
+pub fn Bench.set_rhythm(edit self, rhythm: Rhythm) { @heart.rhythm = rhythm }
+
+pub fn Bench.disturb(edit self, site: Site, disturbance: Disturbance) {
+  @heart.disturb(@now_ms(), site, disturbance)
+}
+
+// How many events have had this label since the counters were cleared.
+pub fn Bench.count(self, label: Label) -> Int { @counts.get(label) else 0 }
+
+pub fn Bench.clear_counters(edit self) { @counts.clear() }

@@ -1,0 +1,36 @@
+// What each request does to the bench, and what it's answered with.
+import ./bench { Bench }
+import ./events { Label }
+import ./protocol { Counters, Done, Message, Request, Status }
+
+pub fn run(edit bench: Bench, request: Request) -> Message {
+  match request {
+    :ping => {}
+    :status => return :status(status_of(bench))
+    :counters => return :counters(counters_of(bench))
+    :clear_counters => bench.clear_counters()
+    :advance(advance) => bench.run_until(bench.now_ms() + advance.duration_ms)
+    :set_heart(rhythm) => bench.set_rhythm(rhythm)
+    :pause(pause) => bench.disturb(pause.chamber, :pause(pause.duration_ms))
+    :race(race) => bench.disturb(race.chamber, :race(race.interval_ms, race.duration_ms))
+    :noise(noise) => bench.disturb(noise.chamber, :noise(noise.interval_ms, noise.duration_ms))
+    :extra_beat(target) => bench.disturb(target.chamber, :extra_beat)
+    :calm(target) => bench.disturb(target.chamber, :calm)
+  }
+
+  :ok(Done { at_ms: bench.now_ms() })
+}
+
+fn status_of(bench: Bench) -> Status {
+  Status {
+    at_ms: bench.now_ms(),
+    mode: bench.pacemaker.mode(),
+    active: bench.pacemaker.settings,
+    heart: bench.heart.rhythm,
+  }
+}
+
+fn counters_of(bench: Bench) -> Counters {
+  counts = Map.of(Label.all, label => (copy label.code, bench.count(label)))
+  Counters { at_ms: bench.now_ms(), counts }
+}
