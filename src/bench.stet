@@ -3,11 +3,13 @@ import shared_state { SharedState }
 import ./events { Label }
 import ./heart { Disturbance, Heart, Rhythm, Site }
 import ./pacemaker { Pacemaker }
+import ./programs { Programs }
 import ./timing
 
 pub shared port Shared = SharedState<Bench>
 
 pub type Bench {
+  pub programs: Programs = Programs(),
   pub readonly pacemaker: Pacemaker = Pacemaker(timing.nominal),
   pub readonly heart: Heart = Heart(),
   counts: Map<Label, Int> = Map(),
@@ -26,7 +28,7 @@ pub fn Bench.run_until(edit self, end_ms: Int) {
 fn Bench.step(edit self) {
   now_ms = @now_ms() + 1
   signals = @heart.step(now_ms)
-  tick = @pacemaker.step(signals, timing.nominal)
+  tick = @pacemaker.step(signals, @programs.wanted())
   @heart.contract(now_ms, tick.paces)
   for label in tick.labels() { @counts.increment(label) }
 }

@@ -1,14 +1,20 @@
 // What each request does to the bench, and what it's answered with.
 import ./bench { Bench }
 import ./events { Label }
-import ./protocol { Counters, Done, Message, Request, Status }
+import ./programs { Rejection }
+import ./protocol { Counters, Done, Message, Refusal, Request, Status }
 
 pub fn run(edit bench: Bench, request: Request) -> Message {
+  carry_out(edit bench, request) catch rejection { :error(refusal_for(rejection)) }
+}
+
+fn carry_out(edit bench: Bench, request: Request) -> Message fails Rejection {
   match request {
     :ping => {}
     :status => return :status(status_of(bench))
     :counters => return :counters(counters_of(bench))
     :clear_counters => bench.clear_counters()
+    :program(changes) => bench.programs.change_permanent(changes)
     :advance(advance) => bench.run_until(bench.now_ms() + advance.duration_ms)
     :set_heart(rhythm) => bench.set_rhythm(rhythm)
     :pause(pause) => bench.disturb(pause.chamber, :pause(pause.duration_ms))
@@ -21,11 +27,19 @@ pub fn run(edit bench: Bench, request: Request) -> Message {
   :ok(Done { at_ms: bench.now_ms() })
 }
 
+fn refusal_for(rejection: Rejection) -> Refusal {
+  match rejection {
+    :contradictory(found) => Refusal { code: :contradiction, message: found.explanation }
+  }
+}
+
 fn status_of(bench: Bench) -> Status {
   Status {
     at_ms: bench.now_ms(),
     mode: bench.pacemaker.mode(),
     active: bench.pacemaker.settings,
+    pending: bench.programs.wanted() != bench.pacemaker.settings,
+    permanent: bench.programs.permanent,
     heart: bench.heart.rhythm,
   }
 }

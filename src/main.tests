@@ -1,7 +1,9 @@
 // These tests run the real main on a simulated network and clock.
 import json
+import tasks
 import server/scenarios { checkpoint, send_sigterm, wait, write_bytes }
 import ./protocol { frame }
+import ./timing { Parameters, nominal }
 
 with scenarios
 
@@ -180,5 +182,44 @@ test "a number that's out of range is refused by name" {
     reply = ask("a", advance_by(each(-1, 0, 60_001)))
     expect is_refused(reply, "bad_request") and reply.contains("duration_ms")
     expect status().at_ms == 0
+  })
+}
+
+test "programmed settings wait for the next ventricular beat" {
+  with_server(() => {
+    tell("a", `{"type":"program","lower_rate_bpm":90,"av_delay_ms":120}`)
+    programmed = Parameters { lower_rate_bpm: 90, av_delay_ms: 120 }
+    tell("a", advance_by(939))
+    before = status()
+    expect before.active == nominal and before.pending and before.permanent == programmed
+
+    tell("a", advance_by(1))
+    after = status()
+    expect after.active == programmed and not after.pending
+    expect counters() == "AS=1 VS=1 SET=1"
+  })
+}
+
+test "a refused program changes nothing, not even its valid part" {
+  with_server(() => {
+    before = status()
+    expect ask("a", `{"type":"program","av_delay_ms":100,"lower_rate_bpm":120}`)
+      == `{"type":"error","code":"contradiction",`
+        + `"message":"lower_rate_bpm must be below upper_rate_bpm"}`
+    for field in [`"lower_rate_bpm":29`, `"lower_rate":70`, `"av_delay_ms":110`] {
+      reply = ask("a", `{"type":"program","av_delay_ms":100,` + field + "}")
+      expect is_refused(reply, "bad_request")
+    }
+
+    expect status() == before
+  })
+}
+
+test "of two programs that contradict each other and arrive at once, only one is accepted" {
+  with_server(() => {
+    requests = [`{"type":"program","lower_rate_bpm":100}`, `{"type":"program","upper_rate_bpm":90}`]
+    replies = simulate(only: [], () => tasks.map_index(2, i => ask("console-{i}", requests[i])))
+    expect replies.count(reply => reply == ok) == 1
+    expect replies.count(reply => is_refused(reply, "contradiction")) == 1
   })
 }

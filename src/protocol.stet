@@ -3,7 +3,7 @@
 import json { Json }
 import ./heart { BeatInterval, Milliseconds, NoiseInterval, Rhythm, Site }
 import ./pacemaker { Mode }
-import ./timing { Parameters }
+import ./timing { Changes, Parameters }
 
 pub const header_size = 2
 pub const max_request_size = 4096
@@ -13,6 +13,7 @@ pub type Request =
   | status
   | counters
   | clear_counters
+  | program(Changes)
   | advance(Advance)
   | set_heart(Rhythm)
   | pause(Pause)
@@ -43,10 +44,18 @@ pub type Message =
 pub Message is Json { tag = :member("type") }
 
 pub data Done { at_ms: Int }
-pub data Status { at_ms: Int, mode: Mode, active: Parameters, heart: Rhythm }
 pub data Counters { at_ms: Int, counts: Map<Text, Int> }
 
-pub type RefusalCode = bad_request
+pub data Status {
+  at_ms: Int,
+  mode: Mode,
+  active: Parameters,
+  pending: Bool,  // Other settings are waiting for the next ventricular beat.
+  permanent: Parameters,
+  heart: Rhythm,
+}
+
+pub type RefusalCode = bad_request | contradiction
 pub data Refusal { code: RefusalCode, message: Text }
 
 pub type GoodbyeReason = too_long | not_json | silent | full | shutdown
@@ -57,7 +66,8 @@ pub fn parse_request(body: [u8]) -> Request fails Refusal {
 }
 
 pub fn is_json(body: [u8]) -> Bool {
-  _ = json.parse(body) catch _ { return false }
+  any_valid_json = json.Options { allow_duplicates: true, keep_deeper_raw: true }
+  _ = json.parse_with(body, any_valid_json) catch _ { return false }
   true
 }
 
