@@ -3,7 +3,7 @@ import shared_state { SharedState }
 import ./events { Label }
 import ./heart { Disturbance, Heart, Rhythm, Site }
 import ./pacemaker { Pacemaker }
-import ./programs { Programs }
+import ./programs { ConsoleId, Programs }
 import ./timing
 
 pub shared port Shared = SharedState<Bench>
@@ -13,6 +13,7 @@ pub type Bench {
   pub readonly pacemaker: Pacemaker = Pacemaker(timing.nominal),
   pub readonly heart: Heart = Heart(),
   counts: Map<Label, Int> = Map(),
+  consoles_seen: Int = 0,
 }
 
 pub fn Bench.new() -> Bench { Bench {} }
@@ -20,6 +21,11 @@ pub fn Bench.new() -> Bench { Bench {} }
 pub fn new_shared() -> SharedState<Bench> { shared_state.new(Bench()) }
 
 pub fn Bench.now_ms(self) -> Int { @pacemaker.now_ms }
+
+pub fn Bench.new_console_id(edit self) -> ConsoleId {
+  @consoles_seen += 1
+  ConsoleId { number: @consoles_seen }
+}
 
 pub fn Bench.run_until(edit self, end_ms: Int) {
   while @now_ms() < end_ms { @step() }

@@ -1,20 +1,22 @@
 // What each request does to the bench, and what it's answered with.
 import ./bench { Bench }
 import ./events { Label }
-import ./programs { Rejection }
+import ./programs { ConsoleId, Rejection }
 import ./protocol { Counters, Done, Message, Refusal, Request, Status }
 
-pub fn run(edit bench: Bench, request: Request) -> Message {
-  carry_out(edit bench, request) catch rejection { :error(refusal_for(rejection)) }
+pub fn run(edit bench: Bench, console: ConsoleId, request: Request) -> Message {
+  carry_out(edit bench, console, request) catch rejection { :error(refusal_for(rejection)) }
 }
 
-fn carry_out(edit bench: Bench, request: Request) -> Message fails Rejection {
+fn carry_out(edit bench: Bench, console: ConsoleId, request: Request) -> Message fails Rejection {
   match request {
     :ping => {}
     :status => return :status(status_of(bench))
     :counters => return :counters(counters_of(bench))
     :clear_counters => bench.clear_counters()
     :program(changes) => bench.programs.change_permanent(changes)
+    :temporary(changes) => bench.programs.change_temporary(console, changes)
+    :revert => bench.programs.revert(console)
     :advance(advance) => bench.run_until(bench.now_ms() + advance.duration_ms)
     :set_heart(rhythm) => bench.set_rhythm(rhythm)
     :pause(pause) => bench.disturb(pause.chamber, :pause(pause.duration_ms))
@@ -30,6 +32,10 @@ fn carry_out(edit bench: Bench, request: Request) -> Message fails Rejection {
 fn refusal_for(rejection: Rejection) -> Refusal {
   match rejection {
     :contradictory(found) => Refusal { code: :contradiction, message: found.explanation }
+    :temporary_in_use => Refusal {
+      code: :temporary_in_use,
+      message: "the console that made the temporary settings has to revert them first",
+    }
   }
 }
 
@@ -40,6 +46,7 @@ fn status_of(bench: Bench) -> Status {
     active: bench.pacemaker.settings,
     pending: bench.programs.wanted() != bench.pacemaker.settings,
     permanent: bench.programs.permanent,
+    temporary: bench.programs.temporary?.settings,
     heart: bench.heart.rhythm,
   }
 }

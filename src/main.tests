@@ -1,7 +1,7 @@
 // These tests run the real main on a simulated network and clock.
 import json
 import tasks
-import server/scenarios { checkpoint, send_sigterm, wait, write_bytes }
+import server/scenarios { checkpoint, close, send_sigterm, wait, write_bytes }
 import ./protocol { frame }
 import ./timing { Parameters, nominal }
 
@@ -221,5 +221,71 @@ test "of two programs that contradict each other and arrive at once, only one is
     replies = simulate(only: [], () => tasks.map_index(2, i => ask("console-{i}", requests[i])))
     expect replies.count(reply => reply == ok) == 1
     expect replies.count(reply => is_refused(reply, "contradiction")) == 1
+  })
+}
+
+const temporary_90 = `{"type":"temporary","lower_rate_bpm":90}`
+
+type Ending = reverts | hangs_up | hangs_up_mid_frame | falls_silent | stalls_mid_frame | babbles
+
+test "temporary settings revert at the next beat, however their console leaves" {
+  with_server(() => {
+    tell("a", `{"type":"program","av_delay_ms":200}`)
+    tell("a", temporary_90)
+    tell("a", advance_by(1000))
+    expect status().active == Parameters { av_delay_ms: 200, lower_rate_bpm: 90 }
+
+    ending = each(Ending.all)
+    if ending is :hangs_up_mid_frame | :stalls_mid_frame { _ = send_bytes("a", frame(ping)[..5]) }
+    match ending {
+      :reverts => tell("a", `{"type":"revert"}`)
+      :hangs_up | :hangs_up_mid_frame => close("a")
+      :babbles => _ = send("a", "hello")
+      :falls_silent | :stalls_mid_frame => for _ in 0..2 {
+        wait(31s)
+        tell("observer", ping)
+      }
+    }
+
+    wait(10ms)
+    left = status()
+    expect left.temporary is none and left.pending and left.active.lower_rate_bpm == 90
+    tell("b", advance_by(667))
+    expect status().active == Parameters { av_delay_ms: 200 }
+  })
+}
+
+test "temporary settings that are dropped before a beat never take effect" {
+  with_server(() => {
+    tell("a", temporary_90)
+    close("a")
+    wait(10ms)
+    tell("b", advance_by(1000))
+    expect counters() == "AS=1 VS=1"
+  })
+}
+
+test "only their owner can alter temporary settings, and nobody can program beneath them" {
+  with_server(() => {
+    tell("a", temporary_90)
+    expect is_refused(ask("a", `{"type":"program"}`), "temporary_in_use")
+    for request in [`{"type":"program"}`, `{"type":"temporary"}`, `{"type":"revert"}`] {
+      expect is_refused(ask("b", request), "temporary_in_use")
+    }
+
+    close("b")
+    wait(10ms)
+    tell("a", `{"type":"temporary","av_delay_ms":200}`)
+    expect is_refused(ask("a", `{"type":"temporary","upper_rate_bpm":80}`), "contradiction")
+    expect status().temporary == Parameters { lower_rate_bpm: 90, av_delay_ms: 200 }
+    expect status().permanent == nominal
+  })
+}
+
+test "of several consoles that ask for temporary settings at once, one gets them" {
+  with_server(() => {
+    replies = simulate(only: [], () => tasks.map_index(3, i => ask("console-{i}", temporary_90)))
+    expect replies.count(reply => reply == ok) == 1
+    expect replies.count(reply => is_refused(reply, "temporary_in_use")) == 2
   })
 }

@@ -14,6 +14,8 @@ pub type Request =
   | counters
   | clear_counters
   | program(Changes)
+  | temporary(Changes)
+  | revert
   | advance(Advance)
   | set_heart(Rhythm)
   | pause(Pause)
@@ -52,10 +54,11 @@ pub data Status {
   active: Parameters,
   pending: Bool,  // Other settings are waiting for the next ventricular beat.
   permanent: Parameters,
+  temporary: Parameters?,
   heart: Rhythm,
 }
 
-pub type RefusalCode = bad_request | contradiction
+pub type RefusalCode = bad_request | contradiction | temporary_in_use
 pub data Refusal { code: RefusalCode, message: Text }
 
 pub type GoodbyeReason = too_long | not_json | silent | full | shutdown
