@@ -1,24 +1,27 @@
-// The pacemaker wired to the heart. There's one bench, which all consoles share.
-import shared_state { SharedState }
+// The pacemaker wired to the heart.
+import shared_state { Visitor }
+import ./event_log { EventLog }
 import ./events { Label }
 import ./heart { Disturbance, Heart, Rhythm, Site }
 import ./pacemaker { Pacemaker }
 import ./programs { ConsoleId, Programs }
 import ./timing
 
-pub shared port Shared = SharedState<Bench>
+// The longest advance makes about half this many events at most, so its own console misses none.
+const log_capacity = 65_536
 
 pub type Bench {
   pub programs: Programs = Programs(),
   pub readonly pacemaker: Pacemaker = Pacemaker(timing.nominal),
   pub readonly heart: Heart = Heart(),
+  pub readonly log: EventLog = EventLog(log_capacity),
   counts: Map<Label, Int> = Map(),
   consoles_seen: Int = 0,
 }
 
 pub fn Bench.new() -> Bench { Bench {} }
 
-pub fn new_shared() -> SharedState<Bench> { shared_state.new(Bench()) }
+pub fn Bench.visit_tables(edit self, edit visitor: Visitor) { @log.visit_tables(edit visitor) }
 
 pub fn Bench.now_ms(self) -> Int { @pacemaker.now_ms }
 
@@ -36,7 +39,10 @@ fn Bench.step(edit self) {
   signals = @heart.step(now_ms)
   tick = @pacemaker.step(signals, @programs.wanted())
   @heart.contract(now_ms, tick.paces)
-  for label in tick.labels() { @counts.increment(label) }
+  for label in tick.labels() {
+    @counts.increment(label)
+    @log.add(now_ms, label)
+  }
 }
 
 pub fn Bench.set_rhythm(edit self, rhythm: Rhythm) { @heart.rhythm = rhythm }

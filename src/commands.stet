@@ -10,7 +10,7 @@ pub fn run(edit bench: Bench, console: ConsoleId, request: Request) -> Message {
 
 fn carry_out(edit bench: Bench, console: ConsoleId, request: Request) -> Message fails Rejection {
   match request {
-    :ping => {}
+    :ping | :subscribe | :unsubscribe => {}  // These only concern the connection.
     :status => return :status(status_of(bench))
     :counters => return :counters(counters_of(bench))
     :clear_counters => bench.clear_counters()

@@ -6,8 +6,8 @@ import cli
 import net
 import tasks
 import server/listener
-import ./bench { Shared }
 import ./session
+import ./shared_bench { Shared }
 
 data Options is cli.Cli {
   listen: net.Address,  // where consoles connect
@@ -16,7 +16,7 @@ data Options is cli.Cli {
 // The exit code is 2 for a bad option, and 1 for any other failure.
 fn main() {
   Options { listen: address } = cli.read<Options>("pacemaker")
-  with Shared = bench.new_shared() {
+  with Shared = shared_bench.new() {
     has_listened = listener.serve(
       address.host,
       address.port,

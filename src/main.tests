@@ -1,7 +1,7 @@
 // These tests run the real main on a simulated network and clock.
 import json
 import tasks
-import server/scenarios { checkpoint, close, send_sigterm, wait, write_bytes }
+import server/scenarios { checkpoint, close, send_sigterm, wait, write_bytes, write_bytes_until }
 import ./protocol { frame }
 import ./timing { Parameters, nominal }
 
@@ -287,5 +287,92 @@ test "of several consoles that ask for temporary settings at once, one gets them
     replies = simulate(only: [], () => tasks.map_index(3, i => ask("console-{i}", temporary_90)))
     expect replies.count(reply => reply == ok) == 1
     expect replies.count(reply => is_refused(reply, "temporary_in_use")) == 2
+  })
+}
+
+const subscribe = `{"type":"subscribe"}`
+
+test "a subscriber gets the events since it subscribed, before the reply that they precede" {
+  with_server(() => {
+    tell("a", advance_by(800))
+    tell("a", subscribe)
+    tell("b", subscribe)
+    events: List<Text> = [
+      `{"type":"event","seq":1,"at_ms":940,"label":"VS"}`,
+      `{"type":"event","seq":2,"at_ms":1600,"label":"AS"}`,
+    ]
+    expect send("a", advance_by(800)) == [events[0], events[1], `{"type":"ok","at_ms":1600}`]
+    expect receive("b") == events
+
+    tell("b", `{"type":"unsubscribe"}`)
+    expect send("a", advance_by(140)).size == 2
+    expect receive("b").is_empty()
+  })
+}
+
+test "events go on while a request is half sent" {
+  with_server(() => {
+    tell("a", subscribe)
+    expect send_bytes("a", frame(ping)[..5]).is_empty()
+    tell("b", advance_by(1000))
+    expect receive("a").size == 2
+    expect send_bytes("a", frame(ping)[5..]) == [`{"type":"ok","at_ms":1000}`]
+  })
+}
+
+test "being sent events doesn't keep a silent console's temporary settings" {
+  with_server(() => {
+    tell("a", subscribe)
+    tell("a", temporary_90)
+    for _ in 0..7 {
+      wait(9s)
+      tell("b", advance_by(1000))
+    }
+
+    expect status().temporary is none
+  })
+}
+
+const dense_noise = `{"type":"noise","chamber":"both","interval_ms":5,"duration_ms":9000000}`
+
+test "a subscriber that stops reading delays nobody, and is told how many events it missed" {
+  set_time_limit(120s)
+  with_server(() => {
+    tell("slow", subscribe)
+    tell("a", dense_noise)
+    for _ in 0..4 { tell("a", advance_by(60_000)) }
+
+    var next_seq = 0, gaps = 0, last_ms = 0
+    for body in bodies_of(write_bytes_until("slow", [], 5s, _ => false).bytes()) {
+      match json.decode<protocol.Message>(body) {
+        :event(marker) => {
+          expect marker.seq == next_seq and marker.at_ms >= last_ms
+          next_seq += 1
+          last_ms = marker.at_ms
+        }
+        :gap(gap) => {
+          next_seq += gap.missed
+          gaps += 1
+        }
+        else => panic("expected only events and gaps")
+      }
+    }
+
+    expect gaps > 0 and last_ms == 240_000
+  })
+}
+
+test "temporary settings revert even if the server is stuck writing to their console" {
+  with_server(() => {
+    tell("a", subscribe)
+    tell("a", temporary_90)
+    tell("b", dense_noise)
+    tell("b", advance_by(10_000))
+    for _ in 0..3 {
+      wait(25s)
+      tell("observer", ping)
+    }
+
+    expect status().temporary is none
   })
 }

@@ -13,6 +13,8 @@ pub type Request =
   | status
   | counters
   | clear_counters
+  | subscribe
+  | unsubscribe
   | program(Changes)
   | temporary(Changes)
   | revert
@@ -41,11 +43,15 @@ pub type Message =
   | status(Status)
   | counters(Counters)
   | error(Refusal)
+  | event(Marker)
+  | gap(Gap)
   | goodbye(Goodbye)
 
 pub Message is Json { tag = :member("type") }
 
 pub data Done { at_ms: Int }
+pub data Marker { seq: Int, at_ms: Int, label: Text }
+pub data Gap { missed: Int }
 pub data Counters { at_ms: Int, counts: Map<Text, Int> }
 
 pub data Status {

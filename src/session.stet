@@ -1,47 +1,107 @@
-// Handles one console's connection: it reads each frame, runs the request, and sends the reply.
+// Handles one console's connection: it answers each request, and sends events to a subscriber.
 import net
-import shared_state
-import server/listener
-import ./bench { Shared }
+import tasks
+import server/listener { Connection, EndReason }
 import ./commands
+import ./event_log { Batch }
 import ./programs { ConsoleId }
-import ./protocol { Goodbye, GoodbyeReason, Message, Request, header_size, max_request_size }
+import ./protocol { Gap, Goodbye, GoodbyeReason, Marker, Message, header_size, max_request_size }
+import ./shared_bench { events_added }
+
+const max_batch_size = 256
 
 pub const options: listener.Options = listener.Options {
   shutdown_timeout: 4s,
   files_per_connection: 0,
+  memory_per_connection: 256 << 10,
 }
 
 // However the connection ends, even in a panic, its Session is dropped, and that runs the cleanup.
 unique type Session { console: ConsoleId } cleanup release(console)
 
 fn release(console: ConsoleId) {
-  shared_state.change(Shared, (state, _) => state.programs.release(console))
+  shared_bench.change(bench => bench.programs.release(console))
 }
 
-pub fn handle_connection(edit connection: listener.Connection) fails listener.EndReason {
-  session = Session { console: shared_state.change(Shared, (state, _) => state.new_console_id()) }
+// `next_seq` is the first event that the console hasn't been told of, if it has subscribed.
+data Feed { next_seq: Int? = none }
+
+pub fn handle_connection(edit connection: Connection) fails EndReason {
+  session = Session { console: shared_bench.change(bench => bench.new_console_id()) }
+  var feed = Feed {}, silence_deadline = Clock.monotonic() + options.idle_timeout
   loop {
     connection.mark_idle()
-    size = connection.read_exact(header_size).be16(0) else panic("a header has two bytes")
-    if size > max_request_size { fail :too_long }
-    body = connection.read_exact(size)
+    woken_by = connection.wait_for_more_input_or(
+      events_added,
+      silence_deadline - Clock.monotonic(),
+      () => feed.next_seq is some(seq) and seq < end_of_log(),
+    )
+    if woken_by is :input and take_frame(edit connection) is some(body) {
+      // The client may be speaking some other protocol, so nothing more that it sends is run.
+      if not protocol.is_json(body) { return connection.send(goodbye(:not_json)) }
+      answer(edit connection, edit feed, session.console, body)
+      silence_deadline = Clock.monotonic() + options.idle_timeout
+    }
 
-    // The client may be speaking some other protocol, so nothing more that it sends is run.
-    if not protocol.is_json(body) { return connection.send(goodbye(:not_json)) }
-    reply = session.run(protocol.parse_request(body)) catch refusal { Message.error(refusal) }
-    connection.send(reply.framed())
+    // A pulled cable closes nothing, so silence has to count as a dropped connection.
+    if Clock.monotonic() >= silence_deadline { fail :idle }
+    feed.send_until(edit connection, end_of_log())
   }
 }
 
-fn Session.run(self, request: Request) -> Message {
-  shared_state.change(Shared, (state, _) => commands.run(edit state, @console, request))
+fn end_of_log() -> Int { shared_bench.read(bench => bench.log.end_seq) }
+
+// Consumes the next frame and returns its body, if all of it has arrived.
+fn take_frame(edit connection: Connection) -> List<u8>? fails EndReason {
+  size = try connection.buffered().be16(0)
+  if size > max_request_size { fail :too_long }
+  end = header_size + Int(size)
+  body = copy (try connection.buffered().slice(header_size, end))
+  connection.skip(end)
+  body
+}
+
+// The reply follows all the events that happened before it, and comes before any later one.
+fn answer(edit connection: Connection, edit feed: Feed, console: ConsoleId, body: [u8]) {
+  request = protocol.parse_request(body) catch refusal {
+    feed.send_until(edit connection, end_of_log())
+    return connection.send(Message.error(refusal).framed())
+  }
+
+  (reply, end_seq) =
+    shared_bench.change(bench => (commands.run(edit bench, console, request), bench.log.end_seq))
+  feed.send_until(edit connection, end_seq)
+  if request is :subscribe { feed.next_seq = end_seq }
+  if request is :unsubscribe { feed.next_seq = none }
+  connection.send(reply.framed())
+}
+
+fn Feed.send_until(edit self, edit connection: Connection, end_seq: Int) {
+  while @next_seq is some(seq) and seq < end_seq {
+    batch = shared_bench.read(bench => bench.log.read(seq, end_seq, max_batch_size))
+    @next_seq = seq + batch.missed + batch.events.size
+    connection.send(frames_of(batch))
+  }
+}
+
+fn frames_of(batch: Batch) -> List<u8> {
+  var frames = List<u8>()
+  if batch.missed > 0 {
+    frames.append(Message.gap(Gap { missed: batch.missed }).framed())
+  }
+
+  for event in batch.events {
+    marker = Marker { seq: event.seq, at_ms: event.at_ms, label: event.label.code }
+    frames.append(Message.event(marker).framed())
+  }
+
+  frames
 }
 
 fn goodbye(reason: GoodbyeReason) -> List<u8> { Message.goodbye(Goodbye { reason }).framed() }
 
 // The listener calls this whenever a connection ends, unless handle_connection returned normally.
-pub fn send_goodbye(socket: net.Conn, end: listener.EndReason) {
+pub fn send_goodbye(socket: net.Conn, end: EndReason) {
   reason: GoodbyeReason = match end {
     :too_long => :too_long
     :idle => :silent
