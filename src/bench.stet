@@ -11,6 +11,7 @@ import ./timing
 const log_capacity = 65_536
 
 pub type Bench {
+  started: MonotonicTime?,  // when a real clock read 0 ms, or none if the clock is manual
   pub programs: Programs = Programs(),
   pub readonly pacemaker: Pacemaker = Pacemaker(timing.nominal),
   pub readonly heart: Heart = Heart(),
@@ -19,7 +20,7 @@ pub type Bench {
   consoles_seen: Int = 0,
 }
 
-pub fn Bench.new() -> Bench { Bench {} }
+pub fn Bench.new(started: MonotonicTime?) -> Bench { Bench { started } }
 
 pub fn Bench.visit_tables(edit self, edit visitor: Visitor) { @log.visit_tables(edit visitor) }
 
@@ -28,6 +29,12 @@ pub fn Bench.now_ms(self) -> Int { @pacemaker.now_ms }
 pub fn Bench.new_console_id(edit self) -> ConsoleId {
   @consoles_seen += 1
   ConsoleId { number: @consoles_seen }
+}
+
+pub fn Bench.has_real_clock(self) -> Bool { @started is not none }
+
+pub fn Bench.catch_up(edit self, now: MonotonicTime) {
+  if @started is some(start) { @run_until((now - start).ms()) }
 }
 
 pub fn Bench.run_until(edit self, end_ms: Int) {

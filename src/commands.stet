@@ -17,6 +17,10 @@ fn carry_out(edit bench: Bench, console: ConsoleId, request: Request) -> Message
     :program(changes) => bench.programs.change_permanent(changes)
     :temporary(changes) => bench.programs.change_temporary(console, changes)
     :revert => bench.programs.revert(console)
+    :advance(_) if bench.has_real_clock() => return :error(Refusal {
+      code: :clock_is_real,
+      message: "only a server that was started with --clock manual can be advanced",
+    })
     :advance(advance) => bench.run_until(bench.now_ms() + advance.duration_ms)
     :set_heart(rhythm) => bench.set_rhythm(rhythm)
     :pause(pause) => bench.disturb(pause.chamber, :pause(pause.duration_ms))

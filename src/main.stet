@@ -1,4 +1,4 @@
-// pacemaker --listen HOST:PORT
+// pacemaker --listen HOST:PORT [--clock real|manual]
 //
 // A pretend pacemaker and heart, against which to test a programming console.
 
@@ -7,16 +7,19 @@ import net
 import tasks
 import server/listener
 import ./session
-import ./shared_bench { Shared }
+import ./shared_bench { ClockKind, Shared }
 
-data Options is cli.Cli {
-  listen: net.Address,  // where consoles connect
+data Options {
+  listen: net.Address,       // where consoles connect
+  clock: ClockKind = :real,  // A manual clock only moves when a console advances it.
 }
+
+Options is cli.Cli { clock as "--clock" }
 
 // The exit code is 2 for a bad option, and 1 for any other failure.
 fn main() {
-  Options { listen: address } = cli.read<Options>("pacemaker")
-  with Shared = shared_bench.new() {
+  Options { listen: address, clock } = cli.read<Options>("pacemaker")
+  with Shared = shared_bench.new(clock) {
     has_listened = listener.serve(
       address.host,
       address.port,
@@ -24,6 +27,7 @@ fn main() {
       port => Console.line("listening on {address.line_with_port(port)}"),
       connection => session.handle_connection(edit connection),
       session.send_goodbye,
+      background: shared_bench.keep_time,
     )
     if not has_listened { tasks.quit(1) }
   }

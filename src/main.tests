@@ -1,5 +1,6 @@
 // These tests run the real main on a simulated network and clock.
 import json
+import sim
 import tasks
 import server/scenarios { checkpoint, close, send_sigterm, wait, write_bytes, write_bytes_until }
 import ./protocol { frame }
@@ -11,6 +12,10 @@ const ok = `{"type":"ok","at_ms":0}`
 const ping = `{"type":"ping"}`
 
 fn with_server(scenario: fn()) {
+  scenarios.run(main, settings: ["--listen", "127.0.0.1:8090", "--clock", "manual"], scenario)
+}
+
+fn with_real_clock(scenario: fn()) {
   scenarios.run(main, settings: ["--listen", "127.0.0.1:8090"], scenario)
 }
 
@@ -374,5 +379,52 @@ test "temporary settings revert even if the server is stuck writing to their con
     }
 
     expect status().temporary is none
+  })
+}
+
+test "a real clock runs by itself, and can't be advanced" {
+  with_real_clock(() => {
+    expect is_refused(ask("a", advance_by(1000)), "clock_is_real")
+    tell("a", subscribe)
+    wait(1200ms)
+    expect receive("a") == [
+      `{"type":"event","seq":0,"at_ms":800,"label":"AS"}`,
+      `{"type":"event","seq":1,"at_ms":940,"label":"VS"}`,
+    ]
+  })
+}
+
+test "a real clock doesn't drift" {
+  sim.set_max_delay(0s)  // Otherwise a request takes a varying time to reach the server.
+  with_real_clock(() => {
+    first_offset = checkpoint().at - status().at_ms
+    for _ in 0..4 {
+      wait(50s)
+
+      // The two clocks are each rounded to a millisecond, from different starts.
+      expect (checkpoint().at - status().at_ms - first_offset).abs() <= 1
+    }
+  })
+}
+
+test "under a real clock, a dropped console's settings are gone within a beat" {
+  with_real_clock(() => {
+    tell("a", temporary_90)
+    wait(1s)
+    expect status().active.lower_rate_bpm == 90
+    close("a")
+    wait(670ms)
+    expect status().active == nominal
+  })
+}
+
+test "a shutdown says goodbye to a subscriber that's busy with events" {
+  with_real_clock(() => {
+    tell("a", dense_noise)
+    _ = write_bytes("a", frame(subscribe), 50ms)
+    since = checkpoint()
+    send_sigterm()
+    expect since.exit_codes() == [0]
+    expect receive("a").last() == `{"type":"goodbye","reason":"shutdown"}`
   })
 }

@@ -64,7 +64,7 @@ pub data Status {
   heart: Rhythm,
 }
 
-pub type RefusalCode = bad_request | contradiction | temporary_in_use
+pub type RefusalCode = bad_request | contradiction | temporary_in_use | clock_is_real
 pub data Refusal { code: RefusalCode, message: Text }
 
 pub type GoodbyeReason = too_long | not_json | silent | full | shutdown
