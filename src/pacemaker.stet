@@ -97,7 +97,10 @@ fn Pacemaker.hear_atrium(edit self) -> Verdict {
   }
 
   // Most of a racing atrium's beats are refractory, so those have to count too.
-  if verdict is :believed | :refractory { @atrial_rate.count_signal(@now_ms, @settings) }
+  if verdict is :believed | :refractory {
+    @atrial_rate.count_signal(@now_ms, is_refractory, @settings)
+  }
+
   if @phase is :tracking and @mode() is :ddi { @phase = :at_lower_rate }
   verdict
 }

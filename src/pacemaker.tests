@@ -51,8 +51,8 @@ test "the upper rate holds back an atrial pace too" {
 }
 
 test "blanking and refractory periods end at an exact millisecond" {
-  expect strip(300, atrial: [59, 250]) == "59 AB, 250 AS"
-  expect strip(300, atrial: [60, 249]) == "60 AR, 249 AR"
+  expect strip(300, atrial: [29, 250]) == "29 AB, 250 AS"
+  expect strip(300, atrial: [30, 249]) == "30 AR, 249 AR"
   expect strip(300, ventricular: [99, 250]) == "99 VB, 250 VS"
   expect strip(300, ventricular: [100, 249]) == "100 VR, 249 VR"
   expect strip(700, atrial: [500, 549, 640]) == "500 AS, 549 AB, 640 AR, 650 VP"

@@ -1,6 +1,6 @@
 // Decides whether the atrium is racing.
 //
-// A fast beat adds one to a score, and any other takes one off. Racing begins when the score is
+// A fast beat adds one to a score, and a slow one takes one off. Racing begins when the score is
 // full and ends when it's empty, so a few odd beats change nothing in either direction.
 import ./timing { Settings }
 
@@ -12,8 +12,16 @@ pub type RateWatch { last_beat_ms: Int = 0, score: Score = 0, pub readonly is_ra
 
 pub fn RateWatch.new() -> RateWatch { RateWatch {} }
 
-pub fn RateWatch.count_signal(edit self, now_ms: Int, settings: Settings) {
-  @count(now_ms, settings.is_racing_interval(now_ms - @last_beat_ms))
+pub fn RateWatch.count_signal(edit self, now_ms: Int, is_refractory: Bool, settings: Settings) {
+  is_fast = settings.is_racing_interval(now_ms - @last_beat_ms)
+
+  // Blanking can hide one racing beat in every cycle, which makes the next one look slow. If that
+  // canceled out the fast ones, the mode would never switch.
+  if is_refractory and not is_fast and not @is_racing {
+    @last_beat_ms = now_ms
+  } else {
+    @count(now_ms, is_fast)
+  }
 }
 
 // An atrium that needs pacing isn't racing.

@@ -18,7 +18,7 @@ pub data Parameters {
   mode_switch_rate_bpm: ModeSwitchRate = 175,  // An atrium that's faster than this is racing.
   av_delay_ms: AvDelay = 150,                  // from an atrial beat to the ventricular pace
   atrial_blanking_ms: Blanking = 50,           // in the atrium, after an atrial beat
-  far_field_blanking_ms: Blanking = 60,        // in the atrium, after a ventricular beat
+  far_field_blanking_ms: Blanking = 30,        // in the atrium, after a ventricular beat
   ventricular_blanking_ms: Blanking = 100,     // in the ventricle, after a ventricular beat
   crosstalk_blanking_ms: Blanking = 30,        // in the ventricle, after an atrial pace
   atrial_refractory_ms: Refractory = 250,      // after a ventricular beat (PVARP)
