@@ -20,6 +20,7 @@ pub type Pacemaker {
   atrial_rate: RateWatch = RateWatch(),
   phase: Phase = :awaiting_atrium,
 }
+  claim if @atrial_rate.is_racing { @phase is not :tracking }
 
 // The usual pacing codes. The ventricle follows the atrium in DDD, and doesn't in DDI.
 pub type Mode = ddd | ddi
@@ -32,6 +33,16 @@ pub data Tick {
   new_mode: Mode? = none,
   has_new_settings: Bool = false,
 }
+
+spec fn Tick.has_atrial_beat(self) -> Bool { @paces.atrium or @atrial_signal == :believed }
+
+spec fn Tick.has_ventricular_beat(self) -> Bool {
+  @paces.ventricle or @ventricular_signal == :believed
+}
+
+// These compare rates by multiplying, so they don't share the code's rounding.
+spec fn is_faster_than(rate_bpm: Int, interval_ms: Int) -> Bool { interval_ms * rate_bpm < 60_000 }
+spec fn is_slower_than(rate_bpm: Int, interval_ms: Int) -> Bool { interval_ms * rate_bpm > 60_000 }
 
 // A new pacemaker acts as if both chambers had beaten at 0 ms.
 pub fn Pacemaker.new(settings: Settings) -> Pacemaker {
@@ -47,6 +58,37 @@ pub fn Pacemaker.mode(self) -> Mode {
 // Runs the next millisecond. If it has a ventricular beat, the next cycle uses `next_settings`.
 // Signals come before paces, so a beat that arrives just as its pace is due still prevents it.
 pub fn Pacemaker.step(edit self, signals: Pulses, next_settings: Settings) -> Tick {
+  // The times that the other claims measure from are those of the beats that were reported.
+  claim @now_ms == old @now_ms + 1
+  claim @atrium.last_beat_ms
+    == if result.has_atrial_beat() { @now_ms } else { old @atrium.last_beat_ms }
+  claim @ventricle.last_beat_ms
+    == if result.has_ventricular_beat() { @now_ms } else { old @ventricle.last_beat_ms }
+
+  // Neither chamber is paced faster than the upper rate.
+  claim if result.paces.atrium {
+    not is_faster_than(old @settings.upper_rate_bpm, @now_ms - old @atrium.last_beat_ms)
+  }
+
+  claim if result.paces.ventricle {
+    not is_faster_than(old @settings.upper_rate_bpm, @now_ms - old @ventricle.last_beat_ms)
+  }
+
+  // A chamber is never paced on top of a beat of its own.
+  claim not (result.paces.atrium and result.atrial_signal == :believed)
+  claim not (result.paces.ventricle and result.ventricular_signal == :believed)
+
+  // The ventricle is only left to wait if a beat in the next millisecond would still be in time.
+  claim not is_slower_than(@settings.lower_rate_bpm, @now_ms + 1 - @ventricle.last_beat_ms)
+
+  // While the atrium races, the ventricle isn't paced until it can wait no longer.
+  claim if result.paces.ventricle and @mode() is :ddi {
+    is_slower_than(old @settings.lower_rate_bpm, @now_ms + 1 - old @ventricle.last_beat_ms)
+  }
+
+  // The settings change as a whole, at a ventricular beat and at no other time.
+  claim @settings == if result.has_ventricular_beat() { next_settings } else { old @settings }
+
   @now_ms += 1
   mode_before = @mode()
   var tick = Tick {}
@@ -101,7 +143,7 @@ fn Pacemaker.hear_atrium(edit self) -> Verdict {
     @atrial_rate.count_signal(@now_ms, is_refractory, @settings)
   }
 
-  if @phase is :tracking and @mode() is :ddi { @phase = :at_lower_rate }
+  if @phase is :tracking and @atrial_rate.is_racing { @phase = :at_lower_rate }
   verdict
 }
 
@@ -146,6 +188,11 @@ table mode_label(new_mode: Mode) -> Label {
 
 // Lists what happened, in order.
 pub fn Tick.labels(self) -> List<Label> {
+  claim result.has(:atrial_pace) == @paces.atrium
+  claim result.has(:ventricular_pace) == @paces.ventricle
+  claim result.has(:atrial_sense) == (@atrial_signal == :believed)
+  claim result.has(:ventricular_sense) == (@ventricular_signal == :believed)
+
   var labels = List<Label>()
   if @atrial_signal is some(verdict) { labels.push(atrial_label(verdict)) }
   if @ventricular_signal is some(verdict) { labels.push(ventricular_label(verdict)) }
