@@ -44,6 +44,10 @@ spec fn Tick.has_ventricular_beat(self) -> Bool {
 spec fn is_faster_than(rate_bpm: Int, interval_ms: Int) -> Bool { interval_ms * rate_bpm < 60_000 }
 spec fn is_slower_than(rate_bpm: Int, interval_ms: Int) -> Bool { interval_ms * rate_bpm > 60_000 }
 
+spec fn extended(channel: Channel, applies: Bool, until_ms: Int) -> Int {
+  if applies { max(channel.blanked_until_ms, until_ms) } else { channel.blanked_until_ms }
+}
+
 // A new pacemaker acts as if both chambers had beaten at 0 ms.
 pub fn Pacemaker.new(settings: Settings) -> Pacemaker {
   var pacemaker = Pacemaker { settings }
@@ -86,6 +90,26 @@ pub fn Pacemaker.step(edit self, signals: Pulses, next_settings: Settings) -> Ti
     is_slower_than(old @settings.lower_rate_bpm, @now_ms + 1 - old @ventricle.last_beat_ms)
   }
 
+  // A signal is reported as blanked just when sensing is off.
+  claim (result.atrial_signal == :blanked)
+    == (signals.atrium and @now_ms < old @atrium.blanked_until_ms)
+  claim (result.ventricular_signal == :blanked)
+    == (signals.ventricle and @now_ms < old @ventricle.blanked_until_ms)
+
+  // Beats switch sensing off for as long as is programmed, and nothing else does.
+  claim @atrium.blanked_until_ms == max(
+    extended(old @atrium, result.has_atrial_beat(), @now_ms + old @settings.atrial_blanking_ms),
+    extended(old @atrium, result.has_ventricular_beat(), @now_ms + @settings.far_field_blanking_ms),
+  )
+  claim @ventricle.blanked_until_ms == max(
+    extended(old @ventricle, result.paces.atrium, @now_ms + old @settings.crosstalk_blanking_ms),
+    extended(
+      old @ventricle,
+      result.has_ventricular_beat(),
+      @now_ms + @settings.ventricular_blanking_ms,
+    ),
+  )
+
   // The settings change as a whole, at a ventricular beat and at no other time.
   claim @settings == if result.has_ventricular_beat() { next_settings } else { old @settings }
 
@@ -108,6 +132,22 @@ pub fn Pacemaker.step(edit self, signals: Pulses, next_settings: Settings) -> Ti
 
   if @mode() != mode_before { tick.new_mode = @mode() }
   tick
+}
+
+// A proof, which nothing calls: with or without its blanked signals, a millisecond has the same
+// paces and leaves the whole pacemaker the same, so no timer and no later decision can differ.
+pub fn ignores_blanked_signals(start: Pacemaker, signals: Pulses, next_settings: Settings) -> Bool {
+  claim result
+
+  var disturbed = copy start, quiet = copy start
+  disturbed_tick = disturbed.step(signals, next_settings)
+  unblanked = Pulses {
+    atrium: signals.atrium and disturbed_tick.atrial_signal != :blanked,
+    ventricle: signals.ventricle and disturbed_tick.ventricular_signal != :blanked,
+  }
+
+  quiet_tick = quiet.step(unblanked, next_settings)
+  disturbed == quiet and disturbed_tick.paces == quiet_tick.paces
 }
 
 // The atrium is paced one AV delay before the ventricle would be. But if the last cycle ended soon
