@@ -5,6 +5,19 @@ import ./programs { ConsoleId, Rejection }
 import ./protocol { Counters, Done, Message, Refusal, Request, Status }
 
 pub fn run(edit bench: Bench, console: ConsoleId, request: Request) -> Message {
+  // A refused request alters nothing.
+  claim if result is :error(_) { identical(bench, old bench) }
+
+  // No request reaches the pacemaker except by letting time pass.
+  claim request is :advance(_) or bench.pacemaker == old bench.pacemaker
+
+  claim request is :program(_) or bench.programs.permanent == old bench.programs.permanent
+
+  // A console can't alter another's temporary settings.
+  claim if old bench.programs.temporary is some(held) and held.owner != console {
+    bench.programs == old bench.programs
+  }
+
   carry_out(edit bench, console, request) catch rejection { :error(refusal_for(rejection)) }
 }
 

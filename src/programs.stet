@@ -10,22 +10,35 @@ pub type Programs {
   pub readonly permanent: Settings = timing.nominal,
   pub readonly temporary: Temporary? = none,
 }
+  // Temporary settings never become permanent.
+  claim every method except [change_permanent] { @permanent == old @permanent }
 
 pub type Rejection = contradictory(Contradiction) | temporary_in_use
 
 pub fn Programs.new() -> Programs { Programs {} }
 
 // The settings that the next cycle is to use.
-pub fn Programs.wanted(self) -> Settings { @temporary?.settings else @permanent }
+pub fn Programs.wanted(self) -> Settings {
+  claim if @temporary is some(held) { result == held.settings } else { result == @permanent }
+
+  @temporary?.settings else @permanent
+}
 
 // This is refused under temporary settings, since it would seem to succeed and have no effect.
 pub fn Programs.change_permanent(edit self, changes: Changes) fails Rejection {
+  claim if fails or old @temporary is not none { self == old self }
+  claim if succeeds { @wanted() == changes.applied_to(old @permanent) }
+
   if @temporary is not none { fail :temporary_in_use }
   @permanent = apply(changes, @permanent)
 }
 
 // The changes build on the console's own temporary settings, if it has any.
 pub fn Programs.change_temporary(edit self, console: ConsoleId, changes: Changes) fails Rejection {
+  claim if fails { self == old self }
+  claim if succeeds { @temporary is some(held) and held.owner == console }
+  claim if succeeds { @wanted() == changes.applied_to((old self).wanted()) }
+
   if @is_held_against(console) { fail :temporary_in_use }
   @temporary = Temporary { owner: console, settings: apply(changes, @wanted()) }
 }
@@ -37,6 +50,12 @@ pub fn Programs.revert(edit self, console: ConsoleId) fails Rejection {
 
 // Ends the temporary settings of a console that has gone. It's safe to repeat.
 pub fn Programs.release(edit self, console: ConsoleId) {
+  claim if old @temporary is some(held) and held.owner != console {
+    self == old self
+  } else {
+    @temporary is none and @wanted() == old @permanent
+  }
+
   if not @is_held_against(console) { @temporary = none }
 }
 

@@ -75,6 +75,20 @@ pub fn contradiction_in(given: Parameters) -> Contradiction? {
   }
 }
 
+// Whatever the list of contradictions says, accepted settings can't defeat their own purpose.
+pub proof fn settings_are_workable(settings: Settings) {
+  claim settings.lower_rate_bpm < settings.upper_rate_bpm < settings.mode_switch_rate_bpm
+
+  // There's time in every cycle to believe an atrial beat before the atrium is due to be paced.
+  claim max(settings.far_field_blanking_ms, settings.atrial_refractory_ms) + settings.av_delay_ms
+    < settings.lower_interval_ms()
+
+  // The ventricle is listening again before it can be paced, so a pace needn't land on a beat.
+  claim max(settings.ventricular_blanking_ms, settings.ventricular_refractory_ms)
+      * settings.upper_rate_bpm
+    < 60_000
+}
+
 // New values for some of the parameters.
 pub data Changes {
   lower_rate_bpm: LowerRate? = none,
@@ -94,6 +108,8 @@ pub Changes is Json
 
 // The changes are judged together, so one may be allowed only because of another.
 pub fn Changes.applied_to(self, base: Settings) -> Settings fails Contradiction {
+  claim never panics
+
   changed = Parameters {
     lower_rate_bpm: @lower_rate_bpm else base.lower_rate_bpm,
     upper_rate_bpm: @upper_rate_bpm else base.upper_rate_bpm,
