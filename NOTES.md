@@ -19,3 +19,41 @@
 5. Settings change all together, and only between beats.
 6. Temporary settings never outlast the console that made them, and never become permanent.
 7. A console gets events in order, and never misses one without being told.
+
+## Other rules
+
+The pacemaker:
+- It starts as if both chambers had beaten at 0 ms.
+- In one millisecond, signals come before paces, and the atrium before the ventricle.
+- A period of n ms that begins at t is over at t + n. The lower rate's interval is rounded down.
+- The two rates outrank the AV delay. It stretches so as not to break the upper rate, and shrinks if
+  the upper rate has held back an atrial pace.
+- A noise window that's open when blanking begins starts again when the blanking ends. So steady
+  noise passes for one beat at most, and is then paced through, though it hides real beats too.
+  Pulses that are a whole window apart or more can't be told from beats.
+- Each `AS` or `AR` that's faster than the mode switch rate adds 1 to a score from 0 to 8. A slower
+  one, or an `AP`, takes 1 off, except that a slow `AR` is ignored in DDD. The mode switches to DDI
+  at 8, and back at 0.
+- The switch to DDI is abrupt: it cancels a pace that was about to follow an atrial beat.
+- Rule 3 outranks the mode switch. A race whose every other beat lands in blanking looks half as
+  fast, and is followed, within the upper rate. The `AB` events show it. For example, at the
+  starting settings with `av_block`, that happens to a 250 ms race that's ordered at 10 ms.
+
+Settings:
+- A change builds on the last one that was accepted, even if that hasn't taken effect yet.
+- One console at a time may hold temporary settings. Meanwhile `program` is refused, even from that
+  console, and so are the others' `temporary` and `revert`. With none held, `revert` does nothing.
+- A revert waits for a ventricular beat like any other change, so a manual clock has to be advanced.
+
+The heart:
+- Every pace captures, even in a pause. A paced or extra atrial beat restarts the sinus interval.
+- An atrial beat isn't conducted while another is on its way, or within 200 ms of a ventricular
+  beat. A ventricular beat cancels one that's on its way. The ventricle has no rhythm of its own.
+- A race's or noise's first pulse comes one interval after the request, and paces don't shift them.
+- A pause or a race replaces the chamber's last pause or race, and noise replaces its last noise.
+- Disturbances outlast the console that ordered them.
+
+Connections:
+- The minute of silence is real time, whatever the clock. Part of a frame doesn't count as a request.
+- A console that stops reading for a minute, while the server has more for it, is dropped too.
+- An unknown or repeated field is a `bad_request`. A setting that's `null` is left as it was.

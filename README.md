@@ -1,3 +1,137 @@
 # Bench pacemaker simulator
 
-An invented two-chamber pacemaker and a made-up heart, behind a framed TCP protocol.
+An invented two-chamber pacemaker and a made-up heart, for testing a programming console with no
+patient involved. Over TCP, consoles program the pacemaker, disturb the heart, and read labeled
+events and counters. It isn't a medical device, or a model of any real one.
+
+    stet build
+    tmp/main --listen 127.0.0.1:9000 --clock manual
+
+With `--clock manual`, time moves only when a console advances it, so a test repeats exactly.
+Without it, the heart beats in real time. All consoles share one bench, and nothing is saved.
+There's no sign-in, so listen only where every caller is trusted.
+
+This console speeds up the pacing, and stops the heart for two seconds:
+
+```python
+import json, socket, struct
+
+link = socket.create_connection(("127.0.0.1", 9000)).makefile("rwb")
+
+def send(**request):
+    body = json.dumps(request).encode()
+    link.write(struct.pack(">H", len(body)) + body)
+    link.flush()
+    while True:
+        message = json.loads(link.read(struct.unpack(">H", link.read(2))[0]))
+        if message["type"] not in ("event", "gap"):
+            return message
+        print(message.get("at_ms"), message.get("label"), end=", ")
+
+send(type="subscribe")
+send(type="temporary", lower_rate_bpm=80)
+send(type="pause", chamber="both", duration_ms=2000)
+send(type="advance", duration_ms=2000)
+```
+
+    850 AP, 1000 VP, 1000 SET, 1600 AP, 1750 VP,
+
+## The protocol
+
+A frame is a two-byte, big-endian size, and then that many bytes, which hold one JSON object with a
+`type`. A request has at most 4096 bytes. Each gets one reply, in order, which is
+`{"type":"ok","at_ms":0}` unless this table says otherwise. `at_ms` is the bench's time.
+
+| Request | Fields | What it does |
+|-|-|-|
+| `ping` | | Nothing, but it keeps the connection alive. |
+| `status` | | Replies with `status`: the `mode` (`ddd` or `ddi`), the `active` and `permanent` settings, any `temporary` ones, whether a change is `pending`, and the `heart`. |
+| `counters` | | Replies with `counters`, whose `counts` has a number for each label. |
+| `clear_counters` | | Sets them to 0. |
+| `subscribe`, `unsubscribe` | | Starts or stops this console's events. |
+| `program` | any settings | Changes the permanent settings, from the next ventricular beat. |
+| `temporary` | any settings | The same, but only until this console sends `revert` or its connection ends. |
+| `revert` | | Goes back to the permanent settings, from the next ventricular beat. |
+| `advance` | `duration_ms` (1 to 60000) | Moves a manual clock. |
+| `set_heart` | `sinus_interval_ms` (100 or more, default 800), `av_conduction_ms` (default 140), `av_block` (default false) | Sets the heart's normal rhythm. A field that's left out goes back to its default. |
+| `pause` | `chamber`, `duration_ms` | Stops the chamber's own beats. |
+| `race` | `chamber`, `interval_ms` (100 or more), `duration_ms` | Makes it beat at that interval. |
+| `noise` | `chamber`, `interval_ms` (5 or more, default 20), `duration_ms` | Puts pulses on its lead that aren't beats. |
+| `extra_beat` | `chamber` | Makes it beat once, in the next millisecond. |
+| `calm` | `chamber` | Ends its disturbances. |
+
+A `chamber` is `atrium`, `ventricle` or `both`.
+
+A refused request changes nothing, and gets `{"type":"error","code":…,"message":…}`. The code is
+`bad_request`, `contradiction`, `temporary_in_use` or `clock_is_real`.
+
+**Send a request at least once a minute,** or the connection counts as dropped. When the server ends
+a connection, it tries to send `{"type":"goodbye","reason":…}`, where the reason is `silent`,
+`too_long`, `not_json`, `full` or `shutdown`.
+
+### Events
+
+A subscriber gets frames like `{"type":"event","seq":0,"at_ms":850,"label":"AP"}`. Those that
+happened before a reply arrive before it. If it falls more than 65,536 events behind, it gets
+`{"type":"gap","missed":…}` in place of the oldest.
+
+| Label | Meaning (A is the atrium, and V the ventricle) |
+|-|-|
+| `AP`, `VP` | Paced. |
+| `AS`, `VS` | Sensed, and believed to be a beat. |
+| `AR`, `VR` | Sensed in a refractory period, so not acted on. |
+| `AN`, `VN` | Taken for noise. |
+| `AB`, `VB` | Arrived in a blanking period. The bench reports it, but the pacemaker never hears it. |
+| `MS_ON`, `MS_OFF` | Mode switch: the ventricle stopped, or resumed, following the atrium. |
+| `SET` | Different settings took effect. |
+
+### Settings
+
+| Name | Range | At start | Meaning |
+|-|-|-|-|
+| `lower_rate_bpm` | 30–175 | 60 | The pacemaker paces to keep the ventricle this fast. |
+| `upper_rate_bpm` | 50–210 | 120 | It never paces faster than this. |
+| `mode_switch_rate_bpm` | 100–300 | 175 | It stops following an atrium that stays faster than this. |
+| `av_delay_ms` | 30–350 | 150 | From an atrial beat to the ventricular pace. |
+| `atrial_blanking_ms` | 10–200 | 50 | Atrial sensing is off after an atrial beat, |
+| `far_field_blanking_ms` | 10–200 | 30 | and after a ventricular beat. |
+| `ventricular_blanking_ms` | 10–200 | 100 | Ventricular sensing is off after a ventricular beat, |
+| `crosstalk_blanking_ms` | 10–200 | 30 | and after an atrial pace. |
+| `atrial_refractory_ms` | 100–500 | 250 | The atrium is refractory from its beat until this long after the ventricle's. |
+| `ventricular_refractory_ms` | 100–500 | 250 | The ventricle is refractory for this long after its beat. |
+| `noise_window_ms` | 10–100 | 50 | A signal sooner than this after the last one heard is noise. |
+
+Settings are contradictory unless all of these hold, where a rate's interval is 60,000 ms divided by
+the rate, rounded up:
+
+- lower rate < upper rate < mode switch rate
+- AV delay + atrial refractory ≤ the upper rate's interval
+- ventricular blanking ≤ ventricular refractory < the upper rate's interval
+- far-field blanking ≤ atrial refractory
+- crosstalk blanking < AV delay
+- atrial blanking + noise window < the mode switch rate's interval
+
+[NOTES.md](NOTES.md) has the finer rules.
+
+## What's proved, and what's tested
+
+Proved of the pacemaker, for every millisecond, whatever its signals and settings:
+
+- No pace comes sooner after its chamber's last beat, paced or believed, than the active upper rate
+  allows. No chamber is paced in the same millisecond as a beat that it believed.
+- The ventricle never goes longer without such a beat than the active lower rate allows. After a mode
+  switch, it's paced only when that wait is up.
+- Blanking lasts just as long as is programmed. A blanked signal changes no pace, and leaves the
+  pacemaker exactly as it would have been.
+- The active settings change as a whole, at a ventricular beat and at no other time.
+- Active settings have their three rates in order. The blanking and refractory periods that they
+  start at a ventricular beat are over before the chamber can next be paced.
+
+Proved of requests: a refused one alters nothing, only `program` alters the permanent settings, and
+no console can alter another's temporary ones. Releasing a console ends its temporary settings. That
+a console is released however its connection ends is only tested.
+
+Also only tested: the exact timing of paces between the two rates, refractory periods, noise, when
+the mode switches, the exact list of contradictions, the heart and its wiring to the pacemaker, the
+clock, the framing, the counters and the delivery of events. Settings' ranges are checked as each
+request is read.
