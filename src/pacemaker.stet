@@ -5,7 +5,7 @@
 import ./channel { Channel, Verdict }
 import ./events { Label, Pulses }
 import ./rate_watch { RateWatch }
-import ./timing { Settings }
+import ./timing { Settings, is_faster_than, is_slower_than }
 
 type Phase =
   | awaiting_atrium  // The cycle has had no atrial beat yet.
@@ -39,10 +39,6 @@ spec fn Tick.has_atrial_beat(self) -> Bool { @paces.atrium or @atrial_signal == 
 spec fn Tick.has_ventricular_beat(self) -> Bool {
   @paces.ventricle or @ventricular_signal == :believed
 }
-
-// These compare rates by multiplying, so they don't share the code's rounding.
-spec fn is_faster_than(rate_bpm: Int, interval_ms: Int) -> Bool { interval_ms * rate_bpm < 60_000 }
-spec fn is_slower_than(rate_bpm: Int, interval_ms: Int) -> Bool { interval_ms * rate_bpm > 60_000 }
 
 spec fn extended(channel: Channel, applies: Bool, until_ms: Int) -> Int {
   if applies { max(channel.blanked_until_ms, until_ms) } else { channel.blanked_until_ms }

@@ -52,7 +52,39 @@ pub table Contradiction       | explanation: Str {
   ventricle_overblanked       | "ventricular_blanking_ms must not outlast ventricular_refractory_ms"
 }
 
+// These compare rates by multiplying, so they don't share the code's rounding.
+pub spec fn is_faster_than(rate_bpm: Int, interval_ms: Int) -> Bool {
+  interval_ms * rate_bpm < 60_000
+}
+
+pub spec fn is_slower_than(rate_bpm: Int, interval_ms: Int) -> Bool {
+  interval_ms * rate_bpm > 60_000
+}
+
+// README.md's list of contradictions. A wait fits in a rate's rounded-up interval if a wait that's
+// one millisecond shorter would be faster than that rate.
+pub spec fn Parameters.has(self, contradiction: Contradiction) -> Bool {
+  match contradiction {
+    :rates_crossed => @lower_rate_bpm >= @upper_rate_bpm
+    :mode_switch_too_low => @upper_rate_bpm >= @mode_switch_rate_bpm
+    :racing_unheard =>
+      not is_faster_than(@mode_switch_rate_bpm, @atrial_blanking_ms + @noise_window_ms)
+    :upper_rate_unreachable =>
+      not is_faster_than(@upper_rate_bpm, @av_delay_ms + @atrial_refractory_ms - 1)
+    :ventricle_always_refractory => not is_faster_than(@upper_rate_bpm, @ventricular_refractory_ms)
+    :av_delay_all_blanked => @crosstalk_blanking_ms >= @av_delay_ms
+    :atrium_overblanked => @far_field_blanking_ms > @atrial_refractory_ms
+    :ventricle_overblanked => @ventricular_blanking_ms > @ventricular_refractory_ms
+  }
+}
+
+pub spec fn Parameters.is_consistent(self) -> Bool {
+  every contradiction: Contradiction { not @has(contradiction) }
+}
+
 pub fn contradiction_in(given: Parameters) -> Contradiction? {
+  claim if result is some(found) { given.has(found) } else { given.is_consistent() }
+
   upper_interval_ms = given.upper_interval_ms()
   if given.lower_interval_ms() <= upper_interval_ms {
     :rates_crossed
@@ -106,9 +138,29 @@ pub data Changes {
 
 pub Changes is Json
 
+// What a console asks for: the values that it names, and the base's for the rest.
+pub spec fn Changes.over(self, base: Parameters) -> Parameters {
+  var asked = base
+  if @lower_rate_bpm is some(value) { asked.lower_rate_bpm = value }
+  if @upper_rate_bpm is some(value) { asked.upper_rate_bpm = value }
+  if @mode_switch_rate_bpm is some(value) { asked.mode_switch_rate_bpm = value }
+  if @av_delay_ms is some(value) { asked.av_delay_ms = value }
+  if @atrial_blanking_ms is some(value) { asked.atrial_blanking_ms = value }
+  if @far_field_blanking_ms is some(value) { asked.far_field_blanking_ms = value }
+  if @ventricular_blanking_ms is some(value) { asked.ventricular_blanking_ms = value }
+  if @crosstalk_blanking_ms is some(value) { asked.crosstalk_blanking_ms = value }
+  if @atrial_refractory_ms is some(value) { asked.atrial_refractory_ms = value }
+  if @ventricular_refractory_ms is some(value) { asked.ventricular_refractory_ms = value }
+  if @noise_window_ms is some(value) { asked.noise_window_ms = value }
+  asked
+}
+
 // The changes are judged together, so one may be allowed only because of another.
 pub fn Changes.applied_to(self, base: Settings) -> Settings fails Contradiction {
   claim never panics
+  claim succeeds == @over(base).is_consistent()
+  claim if succeeds { result == @over(base) }
+  claim if fails found { @over(base).has(found) }
 
   changed = Parameters {
     lower_rate_bpm: @lower_rate_bpm else base.lower_rate_bpm,

@@ -52,3 +52,29 @@ test "every parameter can be changed, and keeps its value otherwise" (a: Setting
   expect json.decode_strict<Changes>(json.encode(b)).applied_to(a) == b
   expect Changes {}.applied_to(a) == a
 }
+
+test "each parameter has the range that README.md gives" {
+  (name, lowest, highest) = each(
+    ("lower_rate_bpm", 30, 175),
+    ("upper_rate_bpm", 50, 210),
+    ("mode_switch_rate_bpm", 100, 300),
+    ("av_delay_ms", 30, 350),
+    ("atrial_blanking_ms", 10, 200),
+    ("far_field_blanking_ms", 10, 200),
+    ("ventricular_blanking_ms", 10, 200),
+    ("crosstalk_blanking_ms", 10, 200),
+    ("atrial_refractory_ms", 100, 500),
+    ("ventricular_refractory_ms", 100, 500),
+    ("noise_window_ms", 10, 100),
+  )
+  for value in [lowest - 1, lowest, highest, highest + 1] {
+    changes = json.try_decode<Changes>("\{\"{name}\":{value}}")
+    expect (changes is not none) == (lowest <= value <= highest)
+  }
+}
+
+test "a setting that's null is left as it was" {
+  changes = json.decode_strict<Changes>(`{"lower_rate_bpm":null,"av_delay_ms":120}`)
+  expect changes.applied_to(Parameters { lower_rate_bpm: 70 })
+    == Parameters { lower_rate_bpm: 70, av_delay_ms: 120 }
+}
