@@ -2,7 +2,23 @@
 import ./bench { Bench }
 import ./events { Label }
 import ./programs { ConsoleId, Rejection }
-import ./protocol { Counters, Done, Message, Refusal, Request, Status }
+import ./protocol { Counters, Done, Message, Refusal, RefusalCode, Request, Status }
+
+spec fn refusal_due(bench: Bench, console: ConsoleId, request: Request) -> RefusalCode? {
+  programs = bench.programs
+  match request {
+    :program(_) if programs.temporary is not none => :temporary_in_use
+    :temporary(_) | :revert if not programs.is_open_to(console) => :temporary_in_use
+    :program(changes) | :temporary(changes)
+      if not changes.over(programs.wanted()).is_consistent() => :contradiction
+    :advance(_) if bench.has_real_clock() => :clock_is_real
+    else => none
+  }
+}
+
+spec fn refusal_code_in(reply: Message) -> RefusalCode? {
+  if reply is :error(refusal) { refusal.code } else { none }
+}
 
 pub fn run(edit bench: Bench, console: ConsoleId, request: Request) -> Message {
   // A refused request alters nothing.
@@ -16,6 +32,21 @@ pub fn run(edit bench: Bench, console: ConsoleId, request: Request) -> Message {
   // A console can't alter another's temporary settings.
   claim if old bench.programs.temporary is some(held) and held.owner != console {
     bench.programs == old bench.programs
+  }
+
+  // A request is refused only for the reasons that README.md gives, and with their codes.
+  claim refusal_code_in(result) == refusal_due(old bench, console, request)
+
+  // One that's accepted does just what it asks to the settings.
+  spec before = old bench.programs
+  claim result is :error(_) or match request {
+    :program(changes) => bench.programs.permanent == changes.over(before.permanent)
+      and bench.programs.temporary is none
+    :temporary(changes) => bench.programs.temporary is some(held)
+      and held.owner == console
+      and held.settings == changes.over(before.wanted())
+    :revert => bench.programs.temporary is none
+    else => bench.programs == before
   }
 
   carry_out(edit bench, console, request) catch rejection { :error(refusal_for(rejection)) }
