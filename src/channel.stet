@@ -12,7 +12,7 @@ pub type Channel {
 
   // The noise window is open from the last signal that was heard, or from the end of a blanking
   // period that interrupted it. It's none until something has been heard.
-  window_start_ms: Int? = none,
+  pub readonly window_start_ms: Int? = none,
 }
 
 pub fn Channel.new() -> Channel { Channel {} }

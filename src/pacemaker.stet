@@ -2,6 +2,8 @@
 //
 // A cycle runs from one ventricular beat to the next, and has at most one atrial beat. Each timer
 // is worked out from the time of a beat and the cycle's settings.
+part pacemaker_rules
+
 import ./channel { Channel, Verdict }
 import ./events { Label, Pulses }
 import ./rate_watch { RateWatch }
@@ -21,6 +23,8 @@ pub type Pacemaker {
   phase: Phase = :awaiting_atrium,
 }
   claim if @atrial_rate.is_racing { @phase is not :tracking }
+  claim @atrium.last_beat_ms <= @now_ms and @ventricle.last_beat_ms <= @now_ms
+  claim (@phase is :awaiting_atrium) == (@atrium.last_beat_ms <= @ventricle.last_beat_ms)
 
 // The usual pacing codes. The ventricle follows the atrium in DDD, and doesn't in DDI.
 pub type Mode = ddd | ddi
@@ -46,6 +50,12 @@ spec fn extended(channel: Channel, applies: Bool, until_ms: Int) -> Int {
 
 // A new pacemaker acts as if both chambers had beaten at 0 ms.
 pub fn Pacemaker.new(settings: Settings) -> Pacemaker {
+  claim result.now_ms == 0 and result.settings == settings
+  claim result.atrium.last_beat_ms == 0 and result.ventricle.last_beat_ms == 0
+  claim result.atrium.blanked_until_ms == settings.far_field_blanking_ms
+  claim result.ventricle.blanked_until_ms == settings.ventricular_blanking_ms
+  claim result.atrium.window_start_ms is none and result.ventricle.window_start_ms is none
+
   var pacemaker = Pacemaker { settings }
   pacemaker.begin_cycle(settings)
   pacemaker
@@ -105,6 +115,10 @@ pub fn Pacemaker.step(edit self, signals: Pulses, next_settings: Settings) -> Ti
       @now_ms + @settings.ventricular_blanking_ms,
     ),
   )
+
+  // Each signal is judged by the rules of sensing, and nothing is reported without a signal.
+  claim follows_sensing_rules(old self, signals, result)
+  claim follows_noise_window_rules(old self, result, self)
 
   // The settings change as a whole, at a ventricular beat and at no other time.
   claim @settings == if result.has_ventricular_beat() { next_settings } else { old @settings }
@@ -166,6 +180,8 @@ fn Pacemaker.ventricular_pace_due_ms(self) -> Int {
 }
 
 fn Pacemaker.hear_atrium(edit self) -> Verdict {
+  proved require @ventricle.last_beat_ms < @now_ms
+
   is_refractory = @phase is not :awaiting_atrium
     or @now_ms < @ventricle.last_beat_ms + @settings.atrial_refractory_ms
   verdict = @atrium.hear(@now_ms, is_refractory, @settings.noise_window_ms)
@@ -189,6 +205,8 @@ fn Pacemaker.hear_ventricle(edit self) -> Verdict {
 }
 
 fn Pacemaker.pace_atrium(edit self) {
+  proved require @ventricle.last_beat_ms < @now_ms
+
   @atrium.record_beat(@now_ms, @settings.atrial_blanking_ms, @settings.noise_window_ms)
   @ventricle.blank(@now_ms, @settings.crosstalk_blanking_ms, @settings.noise_window_ms)
   @atrial_rate.count_pace(@now_ms)

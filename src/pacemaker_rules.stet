@@ -1,0 +1,69 @@
+// The rules of README.md and NOTES.md for one millisecond, which `Pacemaker.step` is proved to
+// follow. They share no helper with the code, so that one slip can't change both.
+part of pacemaker
+
+spec fn is_in_window(start_ms: Int?, at_ms: Int, noise_window_ms: Int) -> Bool {
+  start_ms is some(start) and at_ms - start < noise_window_ms
+}
+
+// Blanking outranks noise, and noise outranks a refractory period.
+spec fn is_judged_right(
+  before: Pacemaker,
+  channel: Channel,
+  is_refractory: Bool,
+  has_signal: Bool,
+  verdict: Verdict?,
+) -> Bool {
+  at_ms = before.now_ms + 1
+  is_heard = has_signal and at_ms >= channel.blanked_until_ms
+  is_noise = is_in_window(channel.window_start_ms, at_ms, before.settings.noise_window_ms)
+  match verdict {
+    none => not has_signal
+    some(:blanked) => has_signal and not is_heard
+    some(:noise) => is_heard and is_noise
+    some(:refractory) => is_heard and not is_noise and is_refractory
+    some(:believed) => is_heard and not is_noise and not is_refractory
+  }
+}
+
+spec fn Pacemaker.has_atrial_beat_in_cycle(self) -> Bool {
+  @atrium.last_beat_ms > @ventricle.last_beat_ms
+}
+
+spec fn follows_sensing_rules(before: Pacemaker, signals: Pulses, tick: Tick) -> Bool {
+  cycle_ms = before.now_ms + 1 - before.ventricle.last_beat_ms
+  is_atrium_refractory =
+    before.has_atrial_beat_in_cycle() or cycle_ms < before.settings.atrial_refractory_ms
+  is_ventricle_refractory = cycle_ms < before.settings.ventricular_refractory_ms
+
+  is_judged_right(before, before.atrium, is_atrium_refractory, signals.atrium, tick.atrial_signal)
+    and is_judged_right(
+      before, before.ventricle, is_ventricle_refractory, signals.ventricle, tick.ventricular_signal,
+    )
+}
+
+// A signal that's heard opens its chamber's noise window. One that's open when blanking begins
+// starts again when the blanking ends. A ventricular beat's blanking goes by the new settings.
+spec fn follows_noise_window_rules(before: Pacemaker, tick: Tick, after: Pacemaker) -> Bool {
+  atrial_start = start_on_hearing(before.atrium, tick.atrial_signal, after.now_ms)
+  ventricular_start = start_on_hearing(before.ventricle, tick.ventricular_signal, after.now_ms)
+  (old_width, new_width) = (before.settings.noise_window_ms, after.settings.noise_window_ms)
+
+  is_atrial_interrupted = (tick.has_atrial_beat()
+      and is_in_window(atrial_start, after.now_ms, old_width))
+    or (tick.has_ventricular_beat() and is_in_window(atrial_start, after.now_ms, new_width))
+  is_ventricular_interrupted = (tick.paces.atrium
+      and is_in_window(ventricular_start, after.now_ms, old_width))
+    or (tick.has_ventricular_beat() and is_in_window(ventricular_start, after.now_ms, new_width))
+
+  has_window(after.atrium, atrial_start, is_atrial_interrupted)
+    and has_window(after.ventricle, ventricular_start, is_ventricular_interrupted)
+}
+
+spec fn start_on_hearing(channel: Channel, verdict: Verdict?, at_ms: Int) -> Int? {
+  if verdict is none | some(:blanked) { channel.window_start_ms } else { at_ms }
+}
+
+spec fn has_window(channel: Channel, start_ms: Int?, is_interrupted: Bool) -> Bool {
+  channel.window_start_ms == if is_interrupted { some(channel.blanked_until_ms) } else { start_ms }
+}
