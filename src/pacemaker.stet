@@ -120,6 +120,12 @@ pub fn Pacemaker.step(edit self, signals: Pulses, next_settings: Settings) -> Ti
   claim follows_sensing_rules(old self, signals, result)
   claim follows_noise_window_rules(old self, result, self)
 
+  // Each chamber is paced just when it's due.
+  claim follows_pacing_rules(old self, result, self)
+
+  // Whatever those rules say, the ventricle is never paced in a cycle that had no atrial beat.
+  claim if result.paces.ventricle { @atrium.last_beat_ms > old @ventricle.last_beat_ms }
+
   // The settings change as a whole, at a ventricular beat and at no other time.
   claim @settings == if result.has_ventricular_beat() { next_settings } else { old @settings }
 

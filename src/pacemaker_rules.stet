@@ -67,3 +67,29 @@ spec fn start_on_hearing(channel: Channel, verdict: Verdict?, at_ms: Int) -> Int
 spec fn has_window(channel: Channel, start_ms: Int?, is_interrupted: Bool) -> Bool {
   channel.window_start_ms == if is_interrupted { some(channel.blanked_until_ms) } else { start_ms }
 }
+
+// The atrium is paced once a cycle at most, one AV delay before the lower rate's wait is up. The
+// ventricle is paced when that wait is up, or one AV delay after an atrial beat that it follows.
+// The upper rate holds either pace back, and a believed ventricular beat prevents both.
+spec fn follows_pacing_rules(before: Pacemaker, tick: Tick, after: Pacemaker) -> Bool {
+  settings = before.settings
+  cycle_ms = after.now_ms - before.ventricle.last_beat_ms
+  is_inhibited = tick.ventricular_signal == :believed
+
+  is_atrium_due = not before.has_atrial_beat_in_cycle()
+    and tick.atrial_signal != :believed
+    and is_slower_than(settings.lower_rate_bpm, cycle_ms + settings.av_delay_ms + 1)
+    and not is_faster_than(settings.upper_rate_bpm, after.now_ms - before.atrium.last_beat_ms)
+
+  // A switch to DDI drops a beat that was being followed, and a switch back doesn't pick it up.
+  is_following =
+    (before.phase is :tracking or tick.atrial_signal == :believed) and after.mode() is :ddd
+  is_ventricle_due = is_slower_than(settings.lower_rate_bpm, cycle_ms + 1)
+    or (is_following
+      and after.now_ms - after.atrium.last_beat_ms >= settings.av_delay_ms
+      and not is_faster_than(settings.upper_rate_bpm, cycle_ms))
+
+  tick.paces.atrium == (is_atrium_due and not is_inhibited)
+    and tick.paces.ventricle == (is_ventricle_due and not is_inhibited)
+    and (after.phase is :tracking) == (is_following and not tick.has_ventricular_beat())
+}
