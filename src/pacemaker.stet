@@ -55,6 +55,9 @@ pub fn Pacemaker.new(settings: Settings) -> Pacemaker {
   claim result.atrium.blanked_until_ms == settings.far_field_blanking_ms
   claim result.ventricle.blanked_until_ms == settings.ventricular_blanking_ms
   claim result.atrium.window_start_ms is none and result.ventricle.window_start_ms is none
+  claim result.mode() is :ddd
+    and result.atrial_rate.score == 0
+    and result.atrial_rate.last_beat_ms == 0
 
   var pacemaker = Pacemaker { settings }
   pacemaker.begin_cycle(settings)
@@ -126,8 +129,20 @@ pub fn Pacemaker.step(edit self, signals: Pulses, next_settings: Settings) -> Ti
   // Whatever those rules say, the ventricle is never paced in a cycle that had no atrial beat.
   claim if result.paces.ventricle { @atrium.last_beat_ms > old @ventricle.last_beat_ms }
 
+  // The mode switches just when the score says so, and each switch is reported.
+  claim follows_mode_switch_rules(old self, result, self)
+  claim result.new_mode == if @mode() != (old self).mode() { some(@mode()) } else { none }
+
+  // Whatever those rules say, an atrium that's slow enough to be followed is never given up on, and
+  // nor is one that's only noisy.
+  claim if result.new_mode == :ddi {
+    (result.atrial_signal == :believed or result.atrial_signal == :refractory)
+      and is_faster_than(old @settings.upper_rate_bpm, @now_ms - old @atrial_rate.last_beat_ms)
+  }
+
   // The settings change as a whole, at a ventricular beat and at no other time.
   claim @settings == if result.has_ventricular_beat() { next_settings } else { old @settings }
+  claim result.has_new_settings == (@settings != old @settings)
 
   @now_ms += 1
   mode_before = @mode()

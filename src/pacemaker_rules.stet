@@ -93,3 +93,26 @@ spec fn follows_pacing_rules(before: Pacemaker, tick: Tick, after: Pacemaker) ->
     and tick.paces.ventricle == (is_ventricle_due and not is_inhibited)
     and (after.phase is :tracking) == (is_following and not tick.has_ventricular_beat())
 }
+
+// An `AS` or `AR` that's faster than the mode switch rate adds 1 to a score from 0 to 8. A slower
+// one, or an `AP`, takes 1 off, except that a slow `AR` is ignored in DDD. Each is timed from the
+// last of those three. The mode switches to DDI at 8, and back at 0.
+spec fn follows_mode_switch_rules(before: Pacemaker, tick: Tick, after: Pacemaker) -> Bool {
+  (was, watch) = (before.atrial_rate, after.atrial_rate)
+  is_fast = is_faster_than(before.settings.mode_switch_rate_bpm, after.now_ms - was.last_beat_ms)
+  points: Int? = match tick.atrial_signal {
+    _ if tick.paces.atrium => -1
+    some(:believed | :refractory) if is_fast => 1
+    some(:believed) => -1
+    some(:refractory) => if before.mode() is :ddd { 0 } else { -1 }
+    some(:noise | :blanked) | none => none
+  }
+
+  watch.score == min(max(was.score + (points else 0), 0), 8)
+    and watch.last_beat_ms == (if points is none { was.last_beat_ms } else { after.now_ms })
+    and after.mode() == match watch.score {
+      8 => :ddi
+      0 => :ddd
+      else => before.mode()
+    }
+}

@@ -6,9 +6,14 @@ import ./timing { Settings }
 
 const full_score = 8
 
-type Score = Int where 0 <= it <= full_score
+pub type Score = Int where 0 <= it <= full_score
 
-pub type RateWatch { last_beat_ms: Int = 0, score: Score = 0, pub readonly is_racing: Bool = false }
+pub type RateWatch {
+  pub readonly last_beat_ms: Int = 0,
+  pub readonly score: Score = 0,
+  pub readonly is_racing: Bool = false,
+}
+  claim if @is_racing { @score > 0 } else { @score < full_score }
 
 pub fn RateWatch.new() -> RateWatch { RateWatch {} }
 
