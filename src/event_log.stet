@@ -1,15 +1,27 @@
 // The latest events, numbered from 0. Each console reads them at its own pace, so a slow one
 // delays nobody and takes no more memory.
-import shared_state { Queue, Visitor }
+import shared_state { Table, Visitor }
 import ./events { Label }
 
 pub data Event { seq: Int, at_ms: Int, label: Label }
 
 pub type EventLog {
-  capacity: Size,
-  kept: Queue<Event> = Queue(),
+  pub readonly capacity: Size,
+  kept: Table<Int, Event> = Table(),  // by number
   pub readonly end_seq: Int = 0,  // the number that the next event will get
+  pub readonly history: ProofOnly<List<Event>> = proof_only([]),  // every event, even if it's gone
 }
+  claim @history.size == @end_seq
+  claim every seq, event in @history { event.seq == seq }
+
+  // It keeps the latest events, and no others.
+  claim every seq: Int {
+    if max(@end_seq - @capacity, 0) <= seq < @end_seq {
+      @kept.get(seq) == @history[seq]
+    } else {
+      @kept.get(seq) is none
+    }
+  }
 
 // The events that come next for a reader, after some that it was too late for.
 pub data Batch { missed: Int, events: List<Event> }
@@ -19,9 +31,13 @@ pub fn EventLog.new(capacity: Size) -> EventLog { EventLog { capacity } }
 pub fn EventLog.visit_tables(edit self, edit visitor: Visitor) { @kept.visit(edit visitor) }
 
 pub fn EventLog.add(edit self, at_ms: Int, label: Label) {
-  @kept.push_back(Event { seq: @end_seq, at_ms, label })
+  claim @history == old @history + [Event { seq: old @end_seq, at_ms, label }]
+
+  event = Event { seq: @end_seq, at_ms, label }
+  @kept.put(event.seq, event)
+  @kept.remove(event.seq - @capacity)
+  @history = proof_only(@history + [event])
   @end_seq += 1
-  if @kept.size() > @capacity { @kept.pop_front() }
 }
 
 // Accounts for the events in `from_seq..to_seq`, or for the first of them if more than
@@ -29,12 +45,14 @@ pub fn EventLog.add(edit self, at_ms: Int, label: Label) {
 pub fn EventLog.read(self, from_seq: Int, to_seq: Int, max_events: Size) -> Batch {
   require 0 <= from_seq <= to_seq <= @end_seq
 
-  oldest_seq = @end_seq - @kept.size()
-  first_seq = oldest_seq.clamp(from_seq, to_seq)
+  // Only those that are more than the capacity behind are missed. The rest come in order.
+  claim result.missed == max(min(@end_seq - @capacity, to_seq) - from_seq, 0)
+  claim result.events
+    == @history[from_seq + result.missed..min(to_seq, from_seq + result.missed + max_events)]
+
+  first_seq = (@end_seq - @capacity).clamp(from_seq, to_seq)
   var events = List<Event>()
-  for seq in first_seq..min(to_seq, first_seq + max_events) {
-    events.push(@kept.get(seq - oldest_seq) else panic("every event since the oldest is kept"))
-  }
+  for seq in first_seq..min(to_seq, first_seq + max_events) { events.push(@kept.at(seq)) }
 
   Batch { missed: first_seq - from_seq, events }
 }
