@@ -1,14 +1,27 @@
 // The pacemaker wired to the heart.
 import shared_state { Visitor }
 import ./event_log { EventLog }
-import ./events { Label }
+import ./events { Label, Pulses }
 import ./heart { Disturbance, Heart, Rhythm, Site }
-import ./pacemaker { Pacemaker }
+import ./pacemaker { Pacemaker, Tick }
 import ./programs { ConsoleId, Programs }
-import ./timing
+import ./timing { Settings }
 
 // The longest advance makes about half this many events at most, so its own console misses none.
 const log_capacity = 65_536
+
+// One millisecond of the pacemaker's life, which only proofs keep.
+pub spec data Step {
+  before: Pacemaker,
+  signals: Pulses,
+  next_settings: Settings,
+  tick: Tick,
+  after: Pacemaker,
+}
+
+spec fn Step.reports(self) -> [(Int, Label)] {
+  @tick.labels_due().map(label => (@after.now_ms, label))
+}
 
 pub type Bench {
   started: MonotonicTime?,  // when a real clock read 0 ms, or none if the clock is manual
@@ -18,7 +31,20 @@ pub type Bench {
   pub readonly log: EventLog = EventLog(log_capacity),
   counts: Map<Label, Int> = Map(),
   consoles_seen: Int = 0,
+  pub readonly steps: ProofOnly<List<Step>> = proof_only([]),
 }
+  // The pacemaker has run one step for each millisecond, and nothing else has ever touched it.
+  claim @steps.size == @pacemaker.now_ms
+  claim every at, step in @steps {
+    step.after.now_ms == at + 1
+      and step.before.stepped(step.signals, step.next_settings) == (step.after, step.tick)
+  }
+  claim every at in 1..@steps.size { @steps[at].before == @steps[at - 1].after }
+  claim @pacemaker
+    == if @steps.last() is some(step) { step.after } else { Pacemaker(timing.nominal) }
+
+  // The events are just what it did, in order, and at the times when it did it.
+  claim @log.reports() == @steps.flat_map(step => step.reports())
 
 pub fn Bench.new(started: MonotonicTime?) -> Bench { Bench { started } }
 
@@ -44,9 +70,16 @@ pub fn Bench.run_until(edit self, end_ms: Int) {
 fn Bench.step(edit self) {
   now_ms = @now_ms() + 1
   signals = @heart.step(now_ms)
-  tick = @pacemaker.step(signals, @programs.wanted())
+  next_settings = @programs.wanted()
+  spec before = @pacemaker
+  tick = @pacemaker.step(signals, next_settings)
+  @steps = proof_only(@steps + [Step { before, signals, next_settings, tick, after: @pacemaker }])
   @heart.contract(now_ms, tick.paces)
-  for label in tick.labels() {
+  spec earlier = @log.reports()
+  labels = tick.labels()
+  for done, label in labels {
+    invariant @log.reports() == earlier + labels[..done].map(each => (now_ms, each))
+
     @counts.increment(label)
     @log.add(now_ms, label)
   }

@@ -23,6 +23,11 @@ pub type EventLog {
     }
   }
 
+// The time and the label of every event so far.
+pub spec fn EventLog.reports(self) -> [(Int, Label)] {
+  @history.map(event => (event.at_ms, event.label))
+}
+
 // The events that come next for a reader, after some that it was too late for.
 pub data Batch { missed: Int, events: List<Event> }
 
@@ -32,6 +37,7 @@ pub fn EventLog.visit_tables(edit self, edit visitor: Visitor) { @kept.visit(edi
 
 pub fn EventLog.add(edit self, at_ms: Int, label: Label) {
   claim @history == old @history + [Event { seq: old @end_seq, at_ms, label }]
+  claim @reports() == (old self).reports() + [(at_ms, label)]
 
   event = Event { seq: @end_seq, at_ms, label }
   @kept.put(event.seq, event)

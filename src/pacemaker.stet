@@ -165,6 +165,13 @@ pub fn Pacemaker.step(edit self, signals: Pulses, next_settings: Settings) -> Ti
   tick
 }
 
+// `step` in a form that a claim can call.
+pub fn Pacemaker.stepped(self, signals: Pulses, next_settings: Settings) -> (Pacemaker, Tick) {
+  var next = copy self
+  tick = next.step(signals, next_settings)
+  (next, tick)
+}
+
 // A proof, which nothing calls: with or without its blanked signals, a millisecond has the same
 // paces and leaves the whole pacemaker the same, so no timer and no later decision can differ.
 pub fn ignores_blanked_signals(start: Pacemaker, signals: Pulses, next_settings: Settings) -> Bool {
@@ -263,6 +270,7 @@ table mode_label(new_mode: Mode) -> Label {
 
 // Lists what happened, in order.
 pub fn Tick.labels(self) -> List<Label> {
+  claim result == @labels_due()
   claim result.has(:atrial_pace) == @paces.atrium
   claim result.has(:ventricular_pace) == @paces.ventricle
   claim result.has(:atrial_sense) == (@atrial_signal == :believed)

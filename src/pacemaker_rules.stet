@@ -116,3 +116,24 @@ spec fn follows_mode_switch_rules(before: Pacemaker, tick: Tick, after: Pacemake
       else => before.mode()
     }
 }
+
+// README.md's table of labels, in the order that one millisecond's events come in.
+pub spec fn Tick.labels_due(self) -> [Label] {
+  label_if(@atrial_signal == :believed, :atrial_sense)
+    + label_if(@atrial_signal == :refractory, :atrial_refractory)
+    + label_if(@atrial_signal == :noise, :atrial_noise)
+    + label_if(@atrial_signal == :blanked, :atrial_blanked)
+    + label_if(@ventricular_signal == :believed, :ventricular_sense)
+    + label_if(@ventricular_signal == :refractory, :ventricular_refractory)
+    + label_if(@ventricular_signal == :noise, :ventricular_noise)
+    + label_if(@ventricular_signal == :blanked, :ventricular_blanked)
+    + label_if(@paces.atrium, :atrial_pace)
+    + label_if(@paces.ventricle, :ventricular_pace)
+    + label_if(@new_mode == :ddi, :mode_switch_on)
+    + label_if(@new_mode == :ddd, :mode_switch_off)
+    + label_if(@has_new_settings, :settings_changed)
+}
+
+spec fn label_if(applies: Bool, label: Label) -> [Label] {
+  if applies { [label] } else { [] }
+}
