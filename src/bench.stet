@@ -32,6 +32,7 @@ pub type Bench {
   counts: Map<Label, Int> = Map(),
   consoles_seen: Int = 0,
   pub readonly steps: ProofOnly<List<Step>> = proof_only([]),
+  pub readonly counted_from_seq: ProofOnly<Int> = proof_only(0),
 }
   // The pacemaker has run one step for each millisecond, and nothing else has ever touched it.
   claim @steps.size == @pacemaker.now_ms
@@ -45,6 +46,13 @@ pub type Bench {
 
   // The events are just what it did, in order, and at the times when it did it.
   claim @log.reports() == @steps.flat_map(step => step.reports())
+
+  // Each counter is the number of such events since the counters were last cleared.
+  claim 0 <= @counted_from_seq <= @log.end_seq
+  claim every label: Label {
+    (@counts.get(label) else 0) == @log.count_from(@counted_from_seq, label)
+  }
+  claim every method except [clear_counters] { @counted_from_seq == old @counted_from_seq }
 
 pub fn Bench.new(started: MonotonicTime?) -> Bench { Bench { started } }
 
@@ -79,6 +87,10 @@ fn Bench.step(edit self) {
   labels = tick.labels()
   for done, label in labels {
     invariant @log.reports() == earlier + labels[..done].map(each => (now_ms, each))
+    invariant 0 <= @counted_from_seq <= @log.end_seq
+    invariant every each: Label {
+      (@counts.get(each) else 0) == @log.count_from(@counted_from_seq, each)
+    }
 
     @counts.increment(label)
     @log.add(now_ms, label)
@@ -92,6 +104,15 @@ pub fn Bench.disturb(edit self, site: Site, disturbance: Disturbance) {
 }
 
 // How many events have had this label since the counters were cleared.
-pub fn Bench.count(self, label: Label) -> Int { @counts.get(label) else 0 }
+pub fn Bench.count(self, label: Label) -> Int {
+  claim result == @log.count_from(@counted_from_seq, label)
 
-pub fn Bench.clear_counters(edit self) { @counts.clear() }
+  @counts.get(label) else 0
+}
+
+pub fn Bench.clear_counters(edit self) {
+  claim @counted_from_seq == @log.end_seq
+
+  @counts.clear()
+  @counted_from_seq = proof_only(@log.end_seq)
+}

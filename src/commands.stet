@@ -20,6 +20,27 @@ spec fn refusal_code_in(reply: Message) -> RefusalCode? {
   if reply is :error(refusal) { refusal.code } else { none }
 }
 
+spec fn is_true_reply(reply: Message, bench: Bench, request: Request) -> Bool {
+  match reply {
+    :status(status) => request is :status
+      and status.at_ms == bench.pacemaker.now_ms
+      and status.mode == bench.pacemaker.mode()
+      and status.active == bench.pacemaker.settings
+      and status.permanent == bench.programs.permanent
+      and status.temporary == bench.programs.temporary?.settings
+      and status.pending == (status.active != (status.temporary else status.permanent))
+      and status.heart == bench.heart.rhythm
+    :counters(counters) => request is :counters
+      and counters.at_ms == bench.pacemaker.now_ms
+      and every label: Label {
+        counters.counts.get(label.code) == bench.log.count_from(bench.counted_from_seq, label)
+      }
+    :ok(done) => request is not :status | :counters and done.at_ms == bench.pacemaker.now_ms
+    :error(_) => true
+    :event(_) | :gap(_) | :goodbye(_) => false
+  }
+}
+
 pub fn run(edit bench: Bench, console: ConsoleId, request: Request) -> Message {
   // A refused request alters nothing.
   claim if result is :error(_) { identical(bench, old bench) }
@@ -48,6 +69,14 @@ pub fn run(edit bench: Bench, console: ConsoleId, request: Request) -> Message {
     :revert => bench.programs.temporary is none
     else => bench.programs == before
   }
+
+  // What a console reads is true of the bench, and reading it alters nothing.
+  claim if request is :status | :counters { identical(bench, old bench) }
+  claim is_true_reply(result, bench, request)
+
+  // Only `clear_counters` clears them.
+  claim bench.counted_from_seq
+    == if request is :clear_counters { bench.log.end_seq } else { old bench.counted_from_seq }
 
   carry_out(edit bench, console, request) catch rejection { :error(refusal_for(rejection)) }
 }
@@ -100,6 +129,13 @@ fn status_of(bench: Bench) -> Status {
 }
 
 fn counters_of(bench: Bench) -> Counters {
+  claim result.at_ms == bench.pacemaker.now_ms
+  claim every label: Label { result.counts.get(label.code) == bench.count(label) }
+
   counts = Map.of(Label.all, label => (copy label.code, bench.count(label)))
+  prove Label.all.all_distinct(label => label.code)
+  prove counts.size == Label.all.size
+  prove every label in Label.all { counts.get(label.code) == bench.count(label) }
+  prove every label: Label { Label.all[Int(label)] == label }
   Counters { at_ms: bench.now_ms(), counts }
 }

@@ -28,6 +28,13 @@ pub spec fn EventLog.reports(self) -> [(Int, Label)] {
   @history.map(event => (event.at_ms, event.label))
 }
 
+// How many events have had this label, from the one with this number on.
+pub spec fn EventLog.count_from(self, seq: Int, label: Label) -> Int {
+  require 0 <= seq <= @end_seq
+
+  @history[seq..].count(event => event.label == label)
+}
+
 // The events that come next for a reader, after some that it was too late for.
 pub data Batch { missed: Int, events: List<Event> }
 
