@@ -5,7 +5,7 @@ import ./events { Label, Pulses }
 import ./heart { Disturbance, Heart, Rhythm, Site }
 import ./pacemaker { Pacemaker, Tick }
 import ./programs { ConsoleId, Programs }
-import ./timing { Settings }
+import ./timing { Settings, is_slower_than }
 
 // The longest advance makes about half this many events at most, so its own console misses none.
 const log_capacity = 65_536
@@ -44,6 +44,15 @@ pub type Bench {
   claim @pacemaker
     == if @steps.last() is some(step) { step.after } else { Pacemaker(timing.nominal) }
 
+  // Time passes in no other way.
+  claim every pub method except [run_until, catch_up] { @steps == old @steps }
+
+  // The ventricle is never overdue.
+  claim not is_slower_than(
+    @pacemaker.settings.lower_rate_bpm,
+    @pacemaker.now_ms + 1 - @pacemaker.ventricle.last_beat_ms,
+  )
+
   // The events are just what it did, in order, and at the times when it did it.
   claim @log.reports() == @steps.flat_map(step => step.reports())
 
@@ -53,6 +62,23 @@ pub type Bench {
     (@counts.get(label) else 0) == @log.count_from(@counted_from_seq, label)
   }
   claim every method except [clear_counters] { @counted_from_seq == old @counted_from_seq }
+
+// No earlier step was altered, and each one since was handed the settings that were wanted.
+pub spec fn Bench.has_run_on_from(self, earlier: Bench) -> Bool {
+  earlier.steps.is_prefix_of(@steps) and every at in earlier.steps.size..@steps.size {
+    @steps[at].next_settings == earlier.programs.wanted()
+  }
+}
+
+// The wanted settings are active if the ventricle has beaten since, and otherwise the old ones are.
+spec fn Bench.has_taken_up_settings_since(self, earlier: Bench) -> Bool {
+  if @pacemaker.ventricle.last_beat_ms > earlier.pacemaker.now_ms {
+    @pacemaker.settings == earlier.programs.wanted()
+  } else {
+    @pacemaker.settings == earlier.pacemaker.settings
+      and @pacemaker.ventricle.last_beat_ms == earlier.pacemaker.ventricle.last_beat_ms
+  }
+}
 
 pub fn Bench.new(started: MonotonicTime?) -> Bench { Bench { started } }
 
@@ -68,14 +94,40 @@ pub fn Bench.new_console_id(edit self) -> ConsoleId {
 pub fn Bench.has_real_clock(self) -> Bool { @started is not none }
 
 pub fn Bench.catch_up(edit self, now: MonotonicTime) {
+  claim if @started is some(start) {
+    @now_ms() == max((old self).now_ms(), (now - start).ms())
+  } else {
+    identical(self, old self)
+  }
+
+  claim @has_run_on_from(old self) and @programs == old @programs
+
   if @started is some(start) { @run_until((now - start).ms()) }
 }
 
 pub fn Bench.run_until(edit self, end_ms: Int) {
-  while @now_ms() < end_ms { @step() }
+  claim @now_ms() == max((old self).now_ms(), end_ms)
+  claim @has_run_on_from(old self) and @programs == old @programs
+
+  // The wanted settings take effect at the first ventricular beat, which is within two seconds.
+  claim @has_taken_up_settings_since(old self)
+  claim if end_ms >= (old self).now_ms() + 2000 { @pacemaker.settings == @programs.wanted() }
+
+  while @now_ms() < end_ms {
+    // The prover can find these by itself, but takes twenty seconds to.
+    invariant (old self).now_ms() <= @now_ms() <= max((old self).now_ms(), end_ms)
+    invariant @has_run_on_from(old self) and @programs == old @programs
+    invariant @has_taken_up_settings_since(old self)
+
+    @step()
+  }
 }
 
 fn Bench.step(edit self) {
+  claim @now_ms() == (old self).now_ms() + 1
+  claim @has_run_on_from(old self) and @programs == old @programs
+  claim @has_taken_up_settings_since(old self)
+
   now_ms = @now_ms() + 1
   signals = @heart.step(now_ms)
   next_settings = @programs.wanted()

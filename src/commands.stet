@@ -47,6 +47,10 @@ pub fn run(edit bench: Bench, console: ConsoleId, request: Request) -> Message {
 
   // No request reaches the pacemaker except by letting time pass.
   claim request is :advance(_) or bench.pacemaker == old bench.pacemaker
+  claim bench.has_run_on_from(old bench)
+  claim if request is :advance(advance) and result is :ok(_) {
+    bench.now_ms() == (old bench).now_ms() + advance.duration_ms
+  }
 
   claim request is :program(_) or bench.programs.permanent == old bench.programs.permanent
 
