@@ -5,7 +5,7 @@ import ./events { Label, Pulses }
 import ./heart { Disturbance, Heart, Rhythm, Site }
 import ./pacemaker { Pacemaker, Tick }
 import ./programs { ConsoleId, Programs }
-import ./timing { Settings, is_slower_than }
+import ./timing { Settings, is_faster_than, is_slower_than }
 
 // The longest advance makes about half this many events at most, so its own console misses none.
 const log_capacity = 65_536
@@ -21,6 +21,11 @@ pub spec data Step {
 
 spec fn Step.reports(self) -> [(Int, Label)] {
   @tick.labels_due().map(label => (@after.now_ms, label))
+}
+
+spec fn is_pace_after_beat(earlier: Label, later: Label) -> Bool {
+  (earlier is :atrial_pace | :atrial_sense and later is :atrial_pace)
+    or (earlier is :ventricular_pace | :ventricular_sense and later is :ventricular_pace)
 }
 
 pub type Bench {
@@ -55,6 +60,25 @@ pub type Bench {
 
   // The events are just what it did, in order, and at the times when it did it.
   claim @log.reports() == @steps.flat_map(step => step.reports())
+
+  // So a console never sees a pace follow any beat of its chamber faster than the upper rate.
+  claim every event in @log.history {
+    1 <= event.at_ms <= @steps.size
+      and (event.label is not :atrial_pace | :atrial_sense
+        or event.at_ms <= @pacemaker.atrium.last_beat_ms)
+      and (event.label is not :ventricular_pace | :ventricular_sense
+        or event.at_ms <= @pacemaker.ventricle.last_beat_ms)
+  }
+  claim every later, pace in @log.history {
+    every beat in @log.history[..later] {
+      if is_pace_after_beat(beat.label, pace.label) {
+        not is_faster_than(
+          @steps[pace.at_ms - 1].before.settings.upper_rate_bpm,
+          pace.at_ms - beat.at_ms,
+        )
+      }
+    }
+  }
 
   // Each counter is the number of such events since the counters were last cleared.
   claim 0 <= @counted_from_seq <= @log.end_seq

@@ -45,6 +45,11 @@ pub fn EventLog.visit_tables(edit self, edit visitor: Visitor) { @kept.visit(edi
 pub fn EventLog.add(edit self, at_ms: Int, label: Label) {
   claim @history == old @history + [Event { seq: old @end_seq, at_ms, label }]
   claim @reports() == (old self).reports() + [(at_ms, label)]
+  claim every seq in 0..=old @end_seq {
+    every each: Label {
+      @count_from(seq, each) == (old self).count_from(seq, each) + Int(each == label)
+    }
+  }
 
   event = Event { seq: @end_seq, at_ms, label }
   @kept.put(event.seq, event)
