@@ -38,6 +38,10 @@ pub spec fn EventLog.count_from(self, seq: Int, label: Label) -> Int {
 // The events that come next for a reader, after some that it was too late for.
 pub data Batch { missed: Int, events: List<Event> }
 
+pub spec fn Batch.follows_on_from(self, seq: Int) -> Bool {
+  @missed >= 0 and every at, event in @events { event.seq == seq + @missed + at }
+}
+
 pub fn EventLog.new(capacity: Size) -> EventLog { EventLog { capacity } }
 
 pub fn EventLog.visit_tables(edit self, edit visitor: Visitor) { @kept.visit(edit visitor) }
@@ -67,6 +71,7 @@ pub fn EventLog.read(self, from_seq: Int, to_seq: Int, max_events: Size) -> Batc
   claim result.missed == max(min(@end_seq - @capacity, to_seq) - from_seq, 0)
   claim result.events
     == @history[from_seq + result.missed..min(to_seq, from_seq + result.missed + max_events)]
+  claim result.follows_on_from(from_seq)
 
   first_seq = (@end_seq - @capacity).clamp(from_seq, to_seq)
   var events = List<Event>()

@@ -3,9 +3,9 @@ import net
 import tasks
 import server/listener { Connection, EndReason }
 import ./commands
-import ./event_log { Batch }
+import ./feed { Feed }
 import ./programs { ConsoleId }
-import ./protocol { Gap, Goodbye, GoodbyeReason, Marker, Message, header_size, max_request_size }
+import ./protocol { Goodbye, GoodbyeReason, Message, header_size, max_request_size }
 import ./shared_bench { events_added }
 
 const max_batch_size = 256
@@ -23,12 +23,9 @@ fn release(console: ConsoleId) {
   shared_bench.change(bench => bench.programs.release(console))
 }
 
-// `next_seq` is the first event that the console hasn't been told of, if it has subscribed.
-data Feed { next_seq: Int? = none }
-
 pub fn handle_connection(edit connection: Connection) fails EndReason {
   session = Session { console: shared_bench.change(bench => bench.new_console_id()) }
-  var feed = Feed {}, silence_deadline = Clock.monotonic() + options.idle_timeout
+  var feed = Feed(), silence_deadline = Clock.monotonic() + options.idle_timeout
   loop {
     connection.mark_idle()
     woken_by = connection.wait_for_more_input_or(
@@ -45,7 +42,7 @@ pub fn handle_connection(edit connection: Connection) fails EndReason {
 
     // A pulled cable closes nothing, so silence has to count as a dropped connection.
     if Clock.monotonic() >= silence_deadline { fail :idle }
-    feed.send_until(edit connection, end_of_log())
+    send_events(edit connection, edit feed, end_of_log())
   }
 }
 
@@ -64,39 +61,31 @@ fn take_frame(edit connection: Connection) -> List<u8>? fails EndReason {
 // The reply follows all the events that happened before it, and comes before any later one.
 fn answer(edit connection: Connection, edit feed: Feed, console: ConsoleId, body: [u8]) {
   request = protocol.parse_request(body) catch refusal {
-    feed.send_until(edit connection, end_of_log())
+    send_events(edit connection, edit feed, end_of_log())
     return connection.send(Message.error(refusal).framed())
   }
 
   (reply, end_seq) =
     shared_bench.change(bench => (commands.run(edit bench, console, request), bench.log.end_seq))
-  feed.send_until(edit connection, end_seq)
-  if request is :subscribe { feed.next_seq = end_seq }
-  if request is :unsubscribe { feed.next_seq = none }
+  send_events(edit connection, edit feed, end_seq)
+  if request is :subscribe { feed.subscribe(end_seq) }
+  if request is :unsubscribe { feed.unsubscribe() }
   connection.send(reply.framed())
 }
 
-fn Feed.send_until(edit self, edit connection: Connection, end_seq: Int) {
-  while @next_seq is some(seq) and seq < end_seq {
+// Sends a subscriber what it hasn't been told of the events before `end_seq`.
+fn send_events(edit connection: Connection, edit feed: Feed, end_seq: Int) {
+  claim if succeeds {
+    feed.next_seq == (old feed.next_seq).map(seq => max(seq, end_seq))
+  }
+
+  while feed.next_seq is some(seq) and seq < end_seq {
     batch = shared_bench.read(bench => bench.log.read(seq, end_seq, max_batch_size))
-    @next_seq = seq + batch.missed + batch.events.size
-    connection.send(frames_of(batch))
+    connection.send(frames_of(feed.tell(batch)))
   }
 }
 
-fn frames_of(batch: Batch) -> List<u8> {
-  var frames = List<u8>()
-  if batch.missed > 0 {
-    frames.append(Message.gap(Gap { missed: batch.missed }).framed())
-  }
-
-  for event in batch.events {
-    marker = Marker { seq: event.seq, at_ms: event.at_ms, label: event.label.code }
-    frames.append(Message.event(marker).framed())
-  }
-
-  frames
-}
+fn frames_of(messages: [Message]) -> List<u8> { messages.flat_map(message => message.framed()) }
 
 fn goodbye(reason: GoodbyeReason) -> List<u8> { Message.goodbye(Goodbye { reason }).framed() }
 
