@@ -3,6 +3,7 @@ import net
 import tasks
 import server/listener { Connection, EndReason }
 import ./commands
+import ./event_log { EventLog }
 import ./feed { Feed }
 import ./programs { ConsoleId }
 import ./protocol { Goodbye, GoodbyeReason, Message, header_size, max_request_size }
@@ -60,6 +61,9 @@ fn take_frame(edit connection: Connection) -> List<u8>? fails EndReason {
 
 // The reply follows all the events that happened before it, and comes before any later one.
 fn answer(edit connection: Connection, edit feed: Feed, console: ConsoleId, body: [u8]) {
+  claim before Feed.subscribe(_, _) { last protocol.parse_request(body) returned :subscribe }
+  claim before Feed.unsubscribe(_) { last protocol.parse_request(body) returned :unsubscribe }
+
   request = protocol.parse_request(body) catch refusal {
     send_events(edit connection, edit feed, end_of_log())
     return connection.send(Message.error(refusal).framed())
@@ -77,6 +81,18 @@ fn answer(edit connection: Connection, edit feed: Feed, console: ConsoleId, body
 fn send_events(edit connection: Connection, edit feed: Feed, end_seq: Int) {
   claim if succeeds {
     feed.next_seq == (old feed.next_seq).map(seq => max(seq, end_seq))
+  }
+
+  // What's read from the log is told once, and what's told is sent once, before anything else is.
+  claim before Feed.tell(_, batch) { last EventLog.read returned read and read == batch }
+  claim before Connection.send(_, bytes) {
+    Connection.send.calls.size + 1 == Feed.tell.calls.size
+      and last Feed.tell returned messages
+      and bytes == frames_of(messages)
+  }
+
+  claim if succeeds {
+    Connection.send.calls.size == Feed.tell.calls.size and Connection.send never failed
   }
 
   while feed.next_seq is some(seq) and seq < end_seq {
