@@ -39,6 +39,9 @@ pub type Bench {
   pub readonly steps: ProofOnly<List<Step>> = proof_only([]),
   pub readonly counted_from_seq: ProofOnly<Int> = proof_only(0),
 }
+  // No console's id is used again.
+  claim every method { @consoles_seen >= old @consoles_seen }
+
   // The pacemaker has run one step for each millisecond, and nothing else has ever touched it.
   claim @steps.size == @pacemaker.now_ms
   claim every at, step in @steps {
@@ -111,6 +114,8 @@ pub fn Bench.visit_tables(edit self, edit visitor: Visitor) { @log.visit_tables(
 pub fn Bench.now_ms(self) -> Int { @pacemaker.now_ms }
 
 pub fn Bench.new_console_id(edit self) -> ConsoleId {
+  claim old @consoles_seen < result.number <= @consoles_seen
+
   @consoles_seen += 1
   ConsoleId { number: @consoles_seen }
 }

@@ -6,6 +6,7 @@ import cli
 import net
 import tasks
 import server/listener
+import ./programs { Programs }
 import ./session
 import ./shared_bench { ClockKind, Shared }
 
@@ -15,6 +16,9 @@ data Options {
 }
 
 Options is cli.Cli { clock as "--clock" }
+
+// Temporary settings can only be made where their console is proved to be released.
+claim never uses Programs.change_temporary except [session.handle_connection]
 
 // The exit code is 2 for a bad option, and 1 for any other failure.
 fn main() {

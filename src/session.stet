@@ -2,10 +2,11 @@
 import net
 import tasks
 import server/listener { Connection, EndReason }
+import ./bench { Bench }
 import ./commands
 import ./event_log { EventLog }
 import ./feed { Feed }
-import ./programs { ConsoleId }
+import ./programs { ConsoleId, Programs }
 import ./protocol { Goodbye, GoodbyeReason, Message, header_size, max_request_size }
 import ./shared_bench { events_added }
 
@@ -21,10 +22,22 @@ pub const options: listener.Options = listener.Options {
 unique type Session { console: ConsoleId } cleanup release(console)
 
 fn release(console: ConsoleId) {
+  claim Programs.release(console: console) returned _
+
   shared_bench.change(bench => bench.programs.release(console))
 }
 
 pub fn handle_connection(edit connection: Connection) fails EndReason {
+  // Every request is run as this connection's own console, and before that is released.
+  claim before commands.run(_, asker, _) {
+    last Bench.new_console_id returned console and asker == console and not release called
+  }
+
+  // However this returns or fails, that console has been released.
+  claim last Bench.new_console_id returned console
+    and last release(released) returned _
+    and released == console
+
   session = Session { console: shared_bench.change(bench => bench.new_console_id()) }
   var feed = Feed(), silence_deadline = Clock.monotonic() + options.idle_timeout
   loop {
