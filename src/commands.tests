@@ -1,8 +1,11 @@
 // Several consoles send random requests, and an auditor checks the rules in NOTES.md against the
 // events. It knows only the requests and the events, and does its own arithmetic.
 import json
+import random { Rng }
 import ./event_log { Event }
-import ./heart { Rhythm, Site }
+import ./events { Pulses }
+import ./heart { Heart, Rhythm, Site }
+import ./model { Model }
 import ./protocol { Advance, Noise, Pause, Race, Target }
 import ./timing { Changes, Parameters, Settings }
 
@@ -21,6 +24,7 @@ type Action =
   | race(Site, Interval, Span)
   | noise(Site, NoiseGap, Span)
   | extra_beat(Site)
+  | calm(Site)
 
 data Auditor {
   permanent: Parameters = Parameters {},
@@ -48,6 +52,10 @@ fn Auditor.note(edit self, console: ConsoleNumber, action: Action) -> Bool {
   true
 }
 
+fn Auditor.wanted(self) -> Parameters {
+  if @temporary is some((_, settings)) { settings } else { @permanent }
+}
+
 fn Auditor.check(edit self, event: Event) {
   at = event.at_ms
   code = event.label.code
@@ -73,7 +81,7 @@ fn Auditor.check(edit self, event: Event) {
   }
 
   if code is "VP" | "VS" {
-    wanted = if @temporary is some((_, settings)) { settings } else { @permanent }
+    wanted = @wanted()
     if wanted != @active { @setting_changes += 1 }
     @active = wanted
     @last_ventricular_ms = at
@@ -104,26 +112,116 @@ fn perform(edit bench: Bench, console: ConsoleId, action: Action) -> Bool {
     :race(chamber, interval_ms, duration_ms) => :race(Race { chamber, interval_ms, duration_ms })
     :noise(chamber, interval_ms, duration_ms) => :noise(Noise { chamber, interval_ms, duration_ms })
     :extra_beat(chamber) => :extra_beat(Target { chamber })
+    :calm(chamber) => :calm(Target { chamber })
   }
 
   run(edit bench, console, request) is :ok(_)
+}
+
+// The model pacemaker, wired to a heart of its own, says what every event has to be.
+data Twin { now_ms: Int = 0, heart: Heart = Heart(), pacemaker: Model = Model {} }
+
+fn Twin.note(edit self, action: Action) {
+  match action {
+    :set_heart(sinus_interval_ms, slowness, av_block) => @heart.rhythm = Rhythm {
+      sinus_interval_ms,
+      av_conduction_ms: slowness / 4,
+      av_block,
+    }
+    :pause(site, span) => @heart.disturb(@now_ms, site, :pause(span))
+    :race(site, interval, span) => @heart.disturb(@now_ms, site, :race(interval, span))
+    :noise(site, gap, span) => @heart.disturb(@now_ms, site, :noise(gap, span))
+    :extra_beat(site) => @heart.disturb(@now_ms, site, :extra_beat)
+    :calm(site) => @heart.disturb(@now_ms, site, :calm)
+    :program(_) | :temporary(_) | :revert | :disconnect => {}
+  }
+}
+
+// Returns the events, as in "850 AP".
+fn Twin.advance(edit self, duration_ms: Int, wanted: Parameters) -> List<Text> {
+  var events = List<Text>()
+  for _ in 0..duration_ms {
+    @now_ms += 1
+    codes = @pacemaker.step(@heart.step(@now_ms), wanted)
+    @heart.contract(@now_ms, Pulses { atrium: codes.has("AP"), ventricle: codes.has("VP") })
+    for code in codes { events.push("{@now_ms} {code}") }
+  }
+
+  events
+}
+
+// Returns the bench as the steps have left it.
+fn audit(steps: [(ConsoleNumber, Action, Span)]) -> Bench {
+  var bench = Bench(started: none), auditor = Auditor {}, twin = Twin {}
+  for (console, action, duration_ms) in steps {
+    id = ConsoleId { number: console }
+    expect perform(edit bench, id, action) == auditor.note(console, action)
+    twin.note(action)
+
+    from_seq = bench.log.end_seq
+    expect run(edit bench, id, :advance(Advance { duration_ms })) is :ok(_)
+    events = bench.log.read(from_seq, bench.log.end_seq, 10_000).events
+    for event in events { auditor.check(event) }
+    expect events.map(event => "{event.at_ms} {event.label.code}")
+      == twin.advance(duration_ms, auditor.wanted())
+
+    expect (bench.now_ms() - auditor.last_ventricular_ms) * auditor.active.lower_rate_bpm < 60_000
+    expect status_of(bench).active == auditor.active
+    expect (status_of(bench).mode is :ddi) == twin.pacemaker.is_ddi
+    expect bench.count(:settings_changed) == auditor.setting_changes
+  }
+
+  bench
 }
 
 test "the events obey the rules, whatever consoles do" (
   steps: List<(ConsoleNumber, Action, Span)>,
 ) {
   set_time_limit(120s)
-  var bench = Bench(started: none), auditor = Auditor {}
-  for (console, action, duration_ms) in steps {
-    id = ConsoleId { number: console }
-    expect perform(edit bench, id, action) == auditor.note(console, action)
+  _ = audit(steps)
+}
 
-    from_seq = bench.log.end_seq
-    expect run(edit bench, id, :advance(Advance { duration_ms })) is :ok(_)
-    for event in bench.log.read(from_seq, bench.log.end_seq, 10_000).events { auditor.check(event) }
+// Draws each parameter evenly from its whole range, where generated ones lean toward the ends.
+fn draw_settings(edit rng: Rng) -> Settings {
+  loop {
+    drawn = Parameters {
+      lower_rate_bpm: 30 + rng.below(146),
+      upper_rate_bpm: 50 + rng.below(161),
+      mode_switch_rate_bpm: 100 + rng.below(201),
+      av_delay_ms: 30 + rng.below(321),
+      atrial_blanking_ms: 10 + rng.below(191),
+      far_field_blanking_ms: 10 + rng.below(191),
+      ventricular_blanking_ms: 10 + rng.below(191),
+      crosstalk_blanking_ms: 10 + rng.below(191),
+      atrial_refractory_ms: 100 + rng.below(401),
+      ventricular_refractory_ms: 100 + rng.below(401),
+      noise_window_ms: 10 + rng.below(91),
+    }
 
-    expect (bench.now_ms() - auditor.last_ventricular_ms) * auditor.active.lower_rate_bpm < 60_000
-    expect status_of(bench).active == auditor.active
-    expect bench.count(:settings_changed) == auditor.setting_changes
+    if Settings.of(drawn) is some(settings) { return settings }
   }
+}
+
+// Nothing makes a generated session reach every label, so these long ones check that they do.
+test "the events obey the rules through races and noise, at settings from all over their ranges" {
+  set_time_limit(120s)
+  var rng = random.new(each(1, 2, 3, 4)), steps = List<(ConsoleNumber, Action, Span)>()
+  for _ in 0..20 {
+    round: List<Action> = [
+      :program(draw_settings(edit rng)),
+      :set_heart(300 + rng.below(1200), 100 + rng.below(1400), rng.below(2) == 0),
+      :race(:atrium, 100 + rng.below(400), 6000),
+      :noise(Site.all[rng.below(3)], 5 + rng.below(116), 1 + rng.below(3000)),
+      :temporary(draw_settings(edit rng)),
+      :race(:ventricle, 100 + rng.below(900), 1 + rng.below(3000)),
+      :pause(Site.all[rng.below(3)], 1 + rng.below(6000)),
+      :extra_beat(Site.all[rng.below(3)]),
+      :calm(Site.all[rng.below(3)]),
+      :disconnect,
+    ]
+    for action in round { steps.push((1, action, 1 + rng.below(4000))) }
+  }
+
+  bench = audit(steps)
+  for label in Label.all { expect bench.count(label) >= 3 }
 }

@@ -1,0 +1,122 @@
+// A second pacemaker, written from README.md and NOTES.md for tests to compare with. It runs
+// stopwatches and countdowns where the real one compares times, and shares no code with it.
+import ./events { Pulses }
+import ./timing { Parameters }
+
+data Lead {
+  blanking_left: Int,
+  since_beat: Int = 0,
+  quiet_for: Int = 1000,  // This is negative while blanking holds the noise window open.
+}
+
+fn Lead.count_time(edit self) {
+  @blanking_left -= 1
+  @since_beat += 1
+  @quiet_for += 1
+}
+
+// Returns the second letter of the signal's label.
+fn Lead.sense(edit self, is_refractory: Bool, settings: Parameters) -> Text {
+  if @blanking_left > 0 { return "B" }
+  if replace(edit @quiet_for, 0) < settings.noise_window_ms { return "N" }
+  if is_refractory { "R" } else { "S" }
+}
+
+fn Lead.blank(edit self, duration_ms: Int, settings: Parameters) {
+  @blanking_left = max(@blanking_left, duration_ms)
+  if @quiet_for < settings.noise_window_ms { @quiet_for = -@blanking_left }
+}
+
+pub data Model {
+  active: Parameters = Parameters {},
+  atrium: Lead = Lead { blanking_left: 30 },
+  ventricle: Lead = Lead { blanking_left: 100 },
+  has_atrium_beaten: Bool = false,
+  av_delay_left: Int? = none,
+  since_scored: Int = 0,
+  score: Int = 0,
+  is_ddi: Bool = false,
+}
+
+// Runs one millisecond, and returns the codes of its events.
+pub fn Model.step(edit self, signals: Pulses, wanted: Parameters) -> List<Text> {
+  @atrium.count_time()
+  @ventricle.count_time()
+  @since_scored += 1
+  @av_delay_left = @av_delay_left.map(left => left - 1)
+
+  was_ddi = @is_ddi
+  cycle_ms = @ventricle.since_beat
+  var codes = List<Text>()
+  if signals.atrium { codes.push(@sense_atrium()) }
+  if signals.ventricle {
+    codes.push("V" + @ventricle.sense(cycle_ms < @active.ventricular_refractory_ms, @active))
+  }
+
+  if not codes.has("VS") {
+    if not @has_atrium_beaten
+        and @is_wait_up(cycle_ms + @active.av_delay_ms)
+        and @may_pace(@atrium) {
+      codes.push("AP")
+      @beat_atrium()
+      @ventricle.blank(@active.crosstalk_blanking_ms, @active)
+      @add_to_score(-1)
+    }
+
+    is_av_delay_up = @av_delay_left is some(left) and left <= 0
+    if @is_wait_up(cycle_ms) or (is_av_delay_up and @may_pace(@ventricle)) { codes.push("VP") }
+  }
+
+  if @is_ddi != was_ddi {
+    codes.push(if @is_ddi { "MS_ON" } else { "MS_OFF" })
+  }
+
+  if codes.has("VS") or codes.has("VP") {
+    if wanted != @active { codes.push("SET") }
+    @beat_ventricle(wanted)
+  }
+
+  codes
+}
+
+fn Model.is_wait_up(self, wait_ms: Int) -> Bool { (wait_ms + 1) * @active.lower_rate_bpm > 60_000 }
+
+fn Model.may_pace(self, lead: Lead) -> Bool { lead.since_beat * @active.upper_rate_bpm >= 60_000 }
+
+fn Model.sense_atrium(edit self) -> Text {
+  is_refractory = @has_atrium_beaten or @ventricle.since_beat < @active.atrial_refractory_ms
+  code = "A" + @atrium.sense(is_refractory, @active)
+  if code is "AS" | "AR" {
+    is_fast = @since_scored * @active.mode_switch_rate_bpm < 60_000
+    @add_to_score(if is_fast { 1 } else if code == "AR" and not @is_ddi { 0 } else { -1 })
+  }
+
+  if code == "AS" {
+    @beat_atrium()
+    @av_delay_left = @active.av_delay_ms
+  }
+
+  if @is_ddi { @av_delay_left = none }
+  code
+}
+
+fn Model.add_to_score(edit self, points: Int) {
+  @since_scored = 0
+  @score = (@score + points).clamp(0, 8)
+  if @score is 0 | 8 { @is_ddi = @score == 8 }
+}
+
+fn Model.beat_atrium(edit self) {
+  @has_atrium_beaten = true
+  @atrium.since_beat = 0
+  @atrium.blank(@active.atrial_blanking_ms, @active)
+}
+
+fn Model.beat_ventricle(edit self, wanted: Parameters) {
+  @active = wanted
+  @has_atrium_beaten = false
+  @av_delay_left = none
+  @ventricle.since_beat = 0
+  @ventricle.blank(wanted.ventricular_blanking_ms, wanted)
+  @atrium.blank(wanted.far_field_blanking_ms, wanted)
+}
