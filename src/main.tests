@@ -1,5 +1,6 @@
 // These tests run the real main on a simulated network and clock.
 import json
+import net
 import sim
 import tasks
 import server/scenarios { checkpoint, close, send_sigterm, wait, write_bytes, write_bytes_until }
@@ -379,6 +380,46 @@ test "temporary settings revert even if the server is stuck writing to their con
     }
 
     expect status().temporary is none
+  })
+}
+
+// Waits until five seconds are left of a minute, and then makes more events than a connection
+// holds.
+fn flood_late_in_the_minute() {
+  wait(55s)
+  tell("b", dense_noise)
+  tell("b", advance_by(10_000))
+}
+
+test "a minute of silence ends temporary settings, even if the server only just got stuck writing" {
+  with_server(() => {
+    tell("a", subscribe)
+    tell("a", temporary_90)
+    flood_late_in_the_minute()
+    wait(3s)
+    expect status().temporary is not none
+    wait(2s)
+    expect status().temporary is none
+  })
+}
+
+test "a request that's sent in time counts, even if the server is too stuck writing to read it" {
+  with_server(() => {
+    // The scene's own connections can't write without reading.
+    socket = net.connect("127.0.0.1", 8090)
+    expect Net.write(socket, concat([frame(subscribe), frame(temporary_90)])) is :sent
+    flood_late_in_the_minute()
+    expect Net.write(socket, frame(ping)) is :sent
+    wait(20s)
+    tell("b", advance_by(1000))
+    expect status().temporary is not none
+
+    var received = List<u8>()
+    while not received.ends_with(`{"type":"ok","at_ms":11000}`) {
+      expect Net.read(socket, edit received, 65_536) is :ok(_)
+    }
+
+    expect status().temporary is not none
   })
 }
 

@@ -45,7 +45,7 @@ pub fn handle_connection(edit connection: Connection) fails EndReason {
     woken_by = connection.wait_for_more_input_or(
       events_added,
       silence_deadline - Clock.monotonic(),
-      () => feed.next_seq is some(seq) and seq < end_of_log(),
+      () => is_behind(feed),
     )
     if woken_by is :input and take_frame(edit connection) is some(body) {
       // The client may be speaking some other protocol, so nothing more that it sends is run.
@@ -56,9 +56,26 @@ pub fn handle_connection(edit connection: Connection) fails EndReason {
 
     // A pulled cable closes nothing, so silence has to count as a dropped connection.
     if Clock.monotonic() >= silence_deadline { fail :idle }
-    send_events(edit connection, edit feed, end_of_log())
+
+    // A write to such a console can get stuck, and mustn't put that off.
+    if is_behind(feed) {
+      socket = connection.socket
+      tasks.cancel_when(
+        () => send_events(edit connection, edit feed, end_of_log()),
+        () => wait_for_silence(socket, silence_deadline),
+      )
+    }
   }
 }
+
+// Returns at the deadline, unless the console has sent something that's still to be read.
+fn wait_for_silence(socket: net.ConnId, deadline: MonotonicTime) {
+  if tasks.sleep(deadline - Clock.monotonic()) is :woke and Net.peek(socket) is :has_input {
+    _ = tasks.sleep(forever)
+  }
+}
+
+fn is_behind(feed: Feed) -> Bool { feed.next_seq is some(seq) and seq < end_of_log() }
 
 fn end_of_log() -> Int { shared_bench.read(bench => bench.log.end_seq) }
 
