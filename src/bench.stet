@@ -1,6 +1,8 @@
 // The pacemaker wired to the heart.
+part bench_rates
+
 import shared_state { Visitor }
-import ./event_log { EventLog }
+import ./event_log { Event, EventLog }
 import ./events { Label, Pulses }
 import ./heart { Disturbance, Heart, Rhythm, Site }
 import ./pacemaker { Pacemaker, Tick }
@@ -23,9 +25,10 @@ spec fn Step.reports(self) -> [(Int, Label)] {
   @tick.labels_due().map(label => (@after.now_ms, label))
 }
 
-spec fn is_pace_after_beat(earlier: Label, later: Label) -> Bool {
-  (earlier is :atrial_pace | :atrial_sense and later is :atrial_pace)
-    or (earlier is :ventricular_pace | :ventricular_sense and later is :ventricular_pace)
+spec fn are_counts_of(counts: Map<Label, Int>, log: EventLog, from_seq: Int) -> Bool {
+  0 <= from_seq <= log.end_seq and every label: Label {
+    (counts.get(label) else 0) == log.count_from(from_seq, label)
+  }
 }
 
 pub type Bench {
@@ -39,6 +42,9 @@ pub type Bench {
   pub readonly steps: ProofOnly<List<Step>> = proof_only([]),
   pub readonly counted_from_seq: ProofOnly<Int> = proof_only(0),
 }
+  // A subscriber may fall as far behind as README.md says.
+  claim @log.capacity == 65_536
+
   // No console's id is used again.
   claim every method { @consoles_seen >= old @consoles_seen }
 
@@ -65,29 +71,10 @@ pub type Bench {
   claim @log.reports() == @steps.flat_map(step => step.reports())
 
   // So a console never sees a pace follow any beat of its chamber faster than the upper rate.
-  claim every event in @log.history {
-    1 <= event.at_ms <= @steps.size
-      and (event.label is not :atrial_pace | :atrial_sense
-        or event.at_ms <= @pacemaker.atrium.last_beat_ms)
-      and (event.label is not :ventricular_pace | :ventricular_sense
-        or event.at_ms <= @pacemaker.ventricle.last_beat_ms)
-  }
-  claim every later, pace in @log.history {
-    every beat in @log.history[..later] {
-      if is_pace_after_beat(beat.label, pace.label) {
-        not is_faster_than(
-          @steps[pace.at_ms - 1].before.settings.upper_rate_bpm,
-          pace.at_ms - beat.at_ms,
-        )
-      }
-    }
-  }
+  claim keeps_upper_rate(@log.history, @steps, @pacemaker)
 
   // Each counter is the number of such events since the counters were last cleared.
-  claim 0 <= @counted_from_seq <= @log.end_seq
-  claim every label: Label {
-    (@counts.get(label) else 0) == @log.count_from(@counted_from_seq, label)
-  }
+  claim are_counts_of(@counts, @log, @counted_from_seq)
   claim every method except [clear_counters] { @counted_from_seq == old @counted_from_seq }
 
 // No earlier step was altered, and each one since was handed the settings that were wanted.
@@ -162,19 +149,33 @@ fn Bench.step(edit self) {
   next_settings = @programs.wanted()
   spec before = @pacemaker
   tick = @pacemaker.step(signals, next_settings)
-  @steps = proof_only(@steps + [Step { before, signals, next_settings, tick, after: @pacemaker }])
+  spec step = Step { before, signals, next_settings, tick, after: @pacemaker }
+  @steps = proof_only(@steps + [step])
   @heart.contract(now_ms, tick.paces)
-  spec earlier = @log.reports()
-  labels = tick.labels()
-  for done, label in labels {
-    invariant @log.reports() == earlier + labels[..done].map(each => (now_ms, each))
-    invariant 0 <= @counted_from_seq <= @log.end_seq
-    invariant every each: Label {
-      (@counts.get(each) else 0) == @log.count_from(@counted_from_seq, each)
-    }
+  record(edit @log, edit @counts, @counted_from_seq, now_ms, tick.labels())
+  proof step_keeps_upper_rate(old @log.history, old @steps, step, @log.history)
+}
 
-    @counts.increment(label)
-    @log.add(now_ms, label)
+fn record(
+  edit log: EventLog,
+  edit counts: Map<Label, Int>,
+  counted_from_seq: ProofOnly<Int>,
+  at_ms: Int,
+  labels: [Label],
+) {
+  proved require are_counts_of(counts, log, counted_from_seq)
+  claim are_counts_of(counts, log, counted_from_seq)
+  claim log.capacity == old log.capacity
+  claim log.reports() == (old log).reports() + labels.map(label => (at_ms, label))
+  claim is_extended_by(old log.history, at_ms, labels, log.history)
+
+  for done, label in labels {
+    invariant are_counts_of(counts, log, counted_from_seq)
+    invariant log.reports() == (old log).reports() + labels[..done].map(each => (at_ms, each))
+    invariant is_extended_by(old log.history, at_ms, labels[..done], log.history)
+
+    counts.increment(label)
+    log.add(at_ms, label)
   }
 }
 

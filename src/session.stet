@@ -91,6 +91,19 @@ fn take_frame(edit connection: Connection) -> List<u8>? fails EndReason {
 
 // The reply follows all the events that happened before it, and comes before any later one.
 fn answer(edit connection: Connection, edit feed: Feed, console: ConsoleId, body: [u8]) {
+  // The last thing sent is the command's own reply, after the events up to the command's end.
+  claim if succeeds { send_events returned _ }
+  claim if succeeds and protocol.parse_request(body) succeeds {
+    any commands.run(bench, _, request) returned reply {
+      request == protocol.parse_request(body)
+        and last send_events(_, _, end_seq) returned _
+        and end_seq == bench.log.end_seq
+        and last Connection.send(_, bytes) returned _
+        and bytes == reply.framed()
+    }
+  }
+
+  // A subscription only begins or ends when the console asks.
   claim before Feed.subscribe(_, _) { last protocol.parse_request(body) returned :subscribe }
   claim before Feed.unsubscribe(_) { last protocol.parse_request(body) returned :unsubscribe }
 
