@@ -61,3 +61,45 @@ test "an atrial pace is conducted, unless a ventricular pace gets there first" {
   heart.contract(1400, Pulses { ventricle: true })
   expect heart.signals(1401, 2100) == "2100 A"
 }
+
+test "an atrial beat is conducted from 200 ms after a ventricular one, and no sooner" {
+  (beat_ms, expected) = each((199, "199 A"), (200, "200 A, 340 V"))
+  var heart = Heart()
+  heart.disturb(beat_ms - 1, :atrium, :extra_beat)
+  expect heart.signals(beat_ms, 400) == expected
+}
+
+test "an atrial beat isn't conducted while another is on its way" {
+  expect signals_after(:atrium, :race(100, 400), 700) == "100 A, 200 A, 300 A, 340 V, 400 A"
+}
+
+test "an extra beat comes even in a pause" {
+  var heart = Heart()
+  heart.disturb(0, :both, :pause(2000))
+  heart.disturb(0, :ventricle, :extra_beat)
+  expect heart.signals(1, 2000) == "1 V"
+}
+
+test "calming cancels an extra beat, and doesn't shift the rhythm" {
+  var heart = Heart()
+  expect heart.signals(1, 1000) == "800 A, 940 V"
+  heart.disturb(1000, :both, :extra_beat)
+  heart.disturb(1000, :both, :calm)
+  expect heart.signals(1001, 1800) == "1600 A, 1740 V"
+}
+
+test "a pause replaces a race, and noise replaces only noise" {
+  var heart = Heart()
+  heart.disturb(0, :ventricle, :race(100, 1000))
+  heart.disturb(0, :ventricle, :noise(10, 1000))
+  heart.disturb(0, :ventricle, :pause(1000))
+  heart.disturb(0, :ventricle, :noise(300, 400))
+  expect heart.signals(1, 1000) == "300 V, 800 A"
+}
+
+test "a pace doesn't shift a race" {
+  var heart = Heart()
+  heart.disturb(0, :ventricle, :race(300, 1000))
+  heart.contract(100, Pulses { ventricle: true })
+  expect heart.signals(101, 700) == "300 V, 600 V"
+}

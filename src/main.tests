@@ -191,6 +191,19 @@ test "a number that's out of range is refused by name" {
   })
 }
 
+test "the heart's numbers have the least values that README.md gives" {
+  with_server(() => {
+    (start, least) = each(
+      (`{"type":"set_heart","sinus_interval_ms":`, 100),
+      (`{"type":"race","chamber":"both","duration_ms":1,"interval_ms":`, 100),
+      (`{"type":"noise","chamber":"both","duration_ms":1,"interval_ms":`, 5),
+      (`{"type":"pause","chamber":"both","duration_ms":`, 1),
+    )
+    expect is_refused(ask("a", "{start}{least - 1}}"), "bad_request")
+    tell("a", "{start}{least}}")
+  })
+}
+
 test "programmed settings wait for the next ventricular beat" {
   with_server(() => {
     tell("a", `{"type":"program","lower_rate_bpm":90,"av_delay_ms":120}`)
