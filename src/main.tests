@@ -4,6 +4,7 @@ import net
 import sim
 import tasks
 import server/scenarios { checkpoint, close, send_sigterm, wait, write_bytes, write_bytes_until }
+import ./events { Label }
 import ./protocol { frame }
 import ./timing { Parameters, nominal }
 
@@ -326,6 +327,63 @@ test "a subscriber gets the events since it subscribed, before the reply that th
     tell("b", `{"type":"unsubscribe"}`)
     expect send("a", advance_by(140)).size == 2
     expect receive("b").is_empty()
+  })
+}
+
+// Checks that each event is the next one, and that each reply comes just after the events up to its
+// time. Returns the events.
+fn events_in_order(bodies: [Text]) -> List<protocol.Marker> {
+  var events = List<protocol.Marker>(), replied_ms = 0
+  for body in bodies {
+    match json.decode<protocol.Message>(body) {
+      :event(marker) => {
+        expect marker.seq == events.size and marker.at_ms > replied_ms
+        events.push(marker)
+      }
+      :ok(done) => {
+        replied_ms = done.at_ms
+        expect events.all(marker => marker.at_ms <= replied_ms)
+      }
+      else => panic("expected only events and replies")
+    }
+  }
+
+  events
+}
+
+test "subscribers that advance at once all get the same events, which add up to the counters" {
+  with_server(() => {
+    tell("observer", `{"type":"noise","chamber":"both","interval_ms":70,"duration_ms":60000}`)
+    for i in 0..3 { tell("console-{i}", subscribe) }
+
+    // Subscribing again mustn't lose a console its place.
+    streams = simulate(only: [], () => tasks.map_index(3, i => {
+      requests = [advance_by(300 + i), subscribe, advance_by(500), ping]
+      send_bytes("console-{i}", requests.flat_map(request => frame(request)))
+    }))
+
+    seen = List.filled_by(3, i => events_in_order(streams[i] + receive("console-{i}")))
+    expect seen[0].size > 60 and seen[1] == seen[0] and seen[2] == seen[0]
+    expect counters()
+      == Label.all
+        .filter_map(label => {
+          n = seen[0].count(marker => marker.label == label.code)
+          if n > 0 { "{label.code}={n}" } else { none }
+        })
+        .join(" ")
+  })
+}
+
+test "a console that hangs up as it asks for temporary settings leaves none behind" {
+  with_server(() => {
+    patience = each(0ms, 200ms)
+    _ = simulate(only: [], () => tasks.map_index(3, i => {
+      _ = write_bytes("console-{i}", frame(temporary_90), patience)
+      close("console-{i}")
+    }))
+
+    wait(1s)
+    expect status().temporary is none and status().permanent == nominal
   })
 }
 
