@@ -132,7 +132,6 @@ pub fn Bench.run_until(edit self, end_ms: Int) {
   while @now_ms() < end_ms {
     // The prover can find these by itself, but takes twenty seconds to.
     invariant (old self).now_ms() <= @now_ms() <= max((old self).now_ms(), end_ms)
-    invariant @has_run_on_from(old self) and @programs == old @programs
     invariant @has_taken_up_settings_since(old self)
 
     @step()
@@ -169,10 +168,8 @@ fn record(
   claim log.reports() == (old log).reports() + labels.map(label => (at_ms, label))
   claim is_extended_by(old log.history, at_ms, labels, log.history)
 
-  for done, label in labels {
+  for label in labels {
     invariant are_counts_of(counts, log, counted_from_seq)
-    invariant log.reports() == (old log).reports() + labels[..done].map(each => (at_ms, each))
-    invariant is_extended_by(old log.history, at_ms, labels[..done], log.history)
 
     counts.increment(label)
     log.add(at_ms, label)

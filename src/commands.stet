@@ -138,8 +138,6 @@ fn counters_of(bench: Bench) -> Counters {
 
   counts = Map.of(Label.all, label => (copy label.code, bench.count(label)))
   prove Label.all.all_distinct(label => label.code)
-  prove counts.size == Label.all.size
   prove every label in Label.all { counts.get(label.code) == bench.count(label) }
-  prove every label: Label { Label.all[Int(label)] == label }
   Counters { at_ms: bench.now_ms(), counts }
 }
