@@ -38,6 +38,12 @@ pub fn handle_connection(edit connection: Connection) fails EndReason {
     and last release(released) returned _
     and released == console
 
+  // It has one feed, which only moves where that's proved to be right.
+  claim Feed.new.calls.size <= 1
+  claim never uses Feed.tell except [send_events]
+  claim never uses Feed.subscribe except [answer]
+  claim never uses Feed.unsubscribe except [answer]
+
   session = Session { console: shared_bench.change(bench => bench.new_console_id()) }
   var feed = Feed(), silence_deadline = Clock.monotonic() + options.idle_timeout
   loop {
@@ -103,7 +109,12 @@ fn answer(edit connection: Connection, edit feed: Feed, console: ConsoleId, body
     }
   }
 
-  // A subscription only begins or ends when the console asks.
+  // A subscription begins and ends just when the console asks.
+  claim if succeeds and protocol.parse_request(body) returns :subscribe {
+    feed.next_seq is not none
+  }
+
+  claim if succeeds and protocol.parse_request(body) returns :unsubscribe { feed.next_seq is none }
   claim before Feed.subscribe(_, _) { last protocol.parse_request(body) returned :subscribe }
   claim before Feed.unsubscribe(_) { last protocol.parse_request(body) returned :unsubscribe }
 
