@@ -28,12 +28,15 @@ The pacemaker:
 - A period of n ms that begins at t is over at t + n. The lower rate's interval is rounded down.
 - The two rates outrank the AV delay. It stretches so as not to break the upper rate, and shrinks if
   the upper rate has held back an atrial pace.
+- Blanking outranks noise, and noise outranks a refractory period.
+- The atrium is paced if the cycle has had no atrial beat by one AV delay before the lower rate's
+  wait is up. An `AP` is never followed as an `AS` is: the ventricle is paced when that wait is up.
 - A noise window that's open when blanking begins starts again when the blanking ends. So steady
   noise passes for one beat at most, and is then paced through, though it hides real beats too.
   Pulses that are a whole window apart or more can't be told from beats.
 - Each `AS` or `AR` that's faster than the mode switch rate adds 1 to a score from 0 to 8. A slower
   one, or an `AP`, takes 1 off, except that a slow `AR` is ignored in DDD. The mode switches to DDI
-  at 8, and back at 0.
+  at 8, and back at 0. Each is timed from the last `AS`, `AR` or `AP`.
 - The switch to DDI is abrupt: it cancels a pace that was about to follow an atrial beat.
 - Rule 3 outranks the mode switch. A race whose every other beat lands in blanking looks half as
   fast, and is followed, within the upper rate. The `AB` events show it. For example, at the
@@ -58,4 +61,5 @@ Connections:
 - A console that stops reading for a minute, while the server has more for it, is dropped too.
 - Events that are stuck on their way to a console don't lengthen its minute of silence. But if it has
   sent something that's unanswered, even part of a frame, the server first waits for that write.
+- A console that subscribes again keeps its place in the events.
 - An unknown or repeated field is a `bad_request`. A setting that's `null` is left as it was.

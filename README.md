@@ -115,7 +115,10 @@ the rate, rounded up:
 
 ## What's proved, and what's tested
 
-Proved of the pacemaker, for every millisecond, whatever its signals and settings:
+### Proved
+
+Of the pacemaker, for every millisecond, whatever its signals and settings (`src/pacemaker.stet`,
+`src/pacemaker_rules.stet`):
 
 - No pace comes sooner after its chamber's last beat, paced or believed, than the active upper rate
   allows. No chamber is paced in the same millisecond as a beat that it believed.
@@ -123,15 +126,51 @@ Proved of the pacemaker, for every millisecond, whatever its signals and setting
   switch, it's paced only when that wait is up.
 - Blanking lasts just as long as is programmed. A blanked signal changes no pace, and leaves the
   pacemaker exactly as it would have been.
+- Each signal is believed, refractory, noise or blanked just as this page and NOTES.md say. Each pace
+  comes in just the millisecond that they give, and the mode switches just when their score says so.
+- The ventricle is never paced in a cycle that had no atrial beat. Only an `AS` or `AR` that's faster
+  than the upper rate can switch the mode to DDI.
 - The active settings change as a whole, at a ventricular beat and at no other time.
-- Active settings have their three rates in order. The blanking and refractory periods that they
-  start at a ventricular beat are over before the chamber can next be paced.
+- Active settings have none of the contradictions above. The blanking and refractory periods that
+  they start at a ventricular beat are over before the chamber can next be paced.
 
-Proved of requests: a refused one alters nothing, only `program` alters the permanent settings, and
-no console can alter another's temporary ones. Releasing a console ends its temporary settings. That
-a console is released however its connection ends is only tested.
+Of the bench, over its whole life (`src/bench.stet`, `src/bench_rates.stet`):
 
-Also only tested: the exact timing of paces between the two rates, refractory periods, noise, when
-the mode switches, the exact list of contradictions, the heart and its wiring to the pacemaker, the
-clock, the framing, the counters and the delivery of events. Settings' ranges are checked as each
-request is read.
+- The pacemaker runs once for each millisecond. It's handed the temporary settings if there are any,
+  and otherwise the permanent ones. They're active from the next ventricular beat, which is within
+  two seconds of the bench's time.
+- The events are just what it did, in order, at the times when it did it. Among them, no pace follows
+  an earlier beat of its chamber faster than the upper rate that was active.
+- Each counter is the number of such events since the last `clear_counters`.
+
+Of a request, once it has been parsed (`src/commands.stet`):
+
+- It's refused just if it would leave contradictory settings, temporary ones are in its way, or it
+  advances a real clock. The code says which, and a refused request alters nothing.
+- An accepted change sets the fields that it names, and no others. Only `program` alters the
+  permanent settings, and no console can alter another's temporary ones. `revert` ends its own.
+- `advance` moves the clock by just its duration. `status` and `counters` report the bench as it is.
+
+Of a connection (`src/session.stet`, `src/feed.stet`):
+
+- Its requests run under an id that no other console has. However its handler returns or fails, that
+  console is released, which ends its temporary settings and nobody else's.
+- A subscriber is sent the log's events in order, and once each. Any that it skips are counted exactly
+  by a `gap`, which only happens when they're more than 65,536 behind. A parsed request's reply is
+  sent after the events that came before it.
+
+### Where the proofs stop
+
+- They begin with a parsed request, and end with the messages that are handed to the connection.
+  JSON, framing, the labels' spelling and the socket are only tested.
+- They don't follow the bench from one request to the next. That every connection works on the same
+  one, and that each change to it is kept, is only tested.
+- They don't cover a call that panics. The release after a panic is only tested.
+- They don't say that anything happens in time. It's only tested that a dead or silent connection is
+  noticed, that a waiting subscriber is woken, and that a real clock keeps the bench moving.
+- They hold for any signals. The heart, what requests do to it, and its wiring to the pacemaker are
+  only tested.
+
+The tests also compare every event of random sessions with those of a second pacemaker
+(`src/model.tests`), at settings from all over their ranges. The ranges themselves are checked at run
+time, as each request is read. So is that a subscriber never reads past the end of the log.
