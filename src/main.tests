@@ -235,6 +235,25 @@ test "a refused program changes nothing, not even its valid part" {
   })
 }
 
+test "settings under which blanking would hold a noise window open for good are refused" {
+  with_server(() => {
+    fields = each(
+      // Pacing at the lower rate would deafen the ventricle,
+      `"lower_rate_bpm":150,"upper_rate_bpm":160,"atrial_refractory_ms":200,`
+        + `"ventricular_blanking_ms":200,"crosstalk_blanking_ms":60`,
+      // or the atrium.
+      `"lower_rate_bpm":120,"upper_rate_bpm":140,"av_delay_ms":220,"atrial_refractory_ms":200,`
+        + `"far_field_blanking_ms":200,"atrial_blanking_ms":150`,
+      // Pacing at the upper rate would deafen the ventricle.
+      `"upper_rate_bpm":210,"mode_switch_rate_bpm":250,"av_delay_ms":100,`
+        + `"atrial_refractory_ms":100,"ventricular_blanking_ms":200`,
+    )
+    reply = ask("a", `{"type":"program","noise_window_ms":100,` + fields + "}")
+    expect is_refused(reply, "contradiction")
+    tell("a", `{"type":"program","noise_window_ms":30,` + fields + "}")
+  })
+}
+
 test "of two programs that contradict each other and arrive at once, only one is accepted" {
   with_server(() => {
     requests = [`{"type":"program","lower_rate_bpm":100}`, `{"type":"program","upper_rate_bpm":90}`]
