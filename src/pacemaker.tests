@@ -99,6 +99,52 @@ test "steady noise passes for one beat at most, and then pacing goes on through 
   expect false_beats <= 1 and paces >= 10
 }
 
+// Gives both leads a signal, and then leaves the ventricle's quiet. Some cycles later, it tries a
+// beat just as each pace is due. Returns the verdicts on those beats.
+fn verdicts_on_lone_beats(settings: Settings, is_atrium_followed: Bool) -> List<Verdict?> {
+  var pacemaker = Pacemaker(settings), verdicts = List<Verdict?>()
+  for at in 1..5 * settings.lower_interval_ms() {
+    // An atrium that's followed as early as it can be keeps the ventricle at the upper rate.
+    is_atrium_due =
+      is_atrium_followed and at == pacemaker.ventricle.last_beat_ms + settings.atrial_refractory_ms
+    signals = Pulses { atrium: at == 200 or is_atrium_due, ventricle: at == 210 }
+    (next, tick) = pacemaker.stepped(signals, settings)
+
+    if at > 3 * settings.lower_interval_ms() and tick.paces != Pulses {} {
+      (_, with_beat) = pacemaker.stepped(tick.paces, settings)
+      if tick.paces.ventricle { verdicts.push(with_beat.ventricular_signal) }
+      if tick.paces.atrium and not is_atrium_followed { verdicts.push(with_beat.atrial_signal) }
+    }
+
+    pacemaker = next
+  }
+
+  verdicts
+}
+
+// Generated settings seldom have cycles so short that blanking fills most of them.
+test "at any settings that are accepted, a lone beat on a quiet lead prevents its pace" {
+  (lower_rate_bpm, upper_rate_bpm) = each((60, 210), (120, 140), (150, 190), (175, 200))
+  (far_field_blanking_ms, ventricular_blanking_ms) = (each(10, 200), each(10, 200))
+  av_delay_ms = each(30, 85, 110, 150, 220)
+  settings = Settings.of(Parameters {
+    lower_rate_bpm,
+    upper_rate_bpm,
+    mode_switch_rate_bpm: 211,
+    av_delay_ms,
+    atrial_blanking_ms: each(10, 180),
+    far_field_blanking_ms,
+    ventricular_blanking_ms,
+    crosstalk_blanking_ms: each(10, min(av_delay_ms - 20, 200)),
+    atrial_refractory_ms: max(far_field_blanking_ms, 100),
+    ventricular_refractory_ms: 200,
+    noise_window_ms: each(10, 50, 100),
+  }) else return
+
+  verdicts = verdicts_on_lone_beats(settings, is_atrium_followed: each(false, true))
+  expect not verdicts.is_empty() and verdicts.all(verdict => verdict == :believed)
+}
+
 fn beats(first_ms: Int, interval_ms: Int, count: Size) -> List<Int> {
   List.filled_by(count, i => first_ms + i * interval_ms)
 }

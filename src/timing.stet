@@ -119,6 +119,16 @@ pub proof fn settings_are_workable(settings: Settings) {
   claim max(settings.ventricular_blanking_ms, settings.ventricular_refractory_ms)
       * settings.upper_rate_bpm
     < 60_000
+
+  // Nor can a noise window that the same beat's blanking started again still be open at the next
+  // pace. That pace would start it once more, and so on, with no noise on the lead.
+  spec atrial_ms = settings.far_field_blanking_ms + settings.noise_window_ms
+  spec ventricular_ms = settings.ventricular_blanking_ms + settings.noise_window_ms
+  claim not is_slower_than(
+    settings.lower_rate_bpm,
+    max(atrial_ms, ventricular_ms) + settings.av_delay_ms,
+  )
+  claim is_faster_than(settings.upper_rate_bpm, ventricular_ms - 1)
 }
 
 // New values for some of the parameters.
