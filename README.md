@@ -102,7 +102,7 @@ happened before a reply arrive before it. If it falls more than 65,536 events be
 | `noise_window_ms` | 10–100 | 50 | A signal sooner than this after the last one heard is noise. |
 
 Settings are contradictory unless all of these hold, where a rate's interval is 60,000 ms divided by
-the rate, rounded up:
+the rate, rounded down for the lower rate and up for the others:
 
 - lower rate < upper rate < mode switch rate
 - AV delay + atrial refractory ≤ the upper rate's interval
@@ -110,6 +110,8 @@ the rate, rounded up:
 - far-field blanking ≤ atrial refractory
 - crosstalk blanking < AV delay
 - atrial blanking + noise window < the mode switch rate's interval
+- the longer of far-field and ventricular blanking + noise window + AV delay ≤ the lower rate's interval
+- ventricular blanking + noise window ≤ the upper rate's interval
 
 [NOTES.md](NOTES.md) has the finer rules.
 
@@ -132,7 +134,8 @@ Of the pacemaker, for every millisecond, whatever its signals and settings (`src
   than the upper rate can switch the mode to DDI.
 - The active settings change as a whole, at a ventricular beat and at no other time.
 - Active settings have none of the contradictions above. The blanking and refractory periods that
-  they start at a ventricular beat are over before the chamber can next be paced.
+  they start at a ventricular beat are over by the time the chamber can next be paced, and so is a
+  noise window that follows that blanking.
 
 Of the bench, over its whole life (`src/bench.stet`, `src/bench_rates.stet`):
 

@@ -50,6 +50,8 @@ pub table Contradiction       | explanation: Str {
   av_delay_all_blanked        | "crosstalk_blanking_ms must be shorter than av_delay_ms"
   atrium_overblanked          | "far_field_blanking_ms must not outlast atrial_refractory_ms"
   ventricle_overblanked       | "ventricular_blanking_ms must not outlast ventricular_refractory_ms"
+  noise_window_at_lower_rate  | "the longer of far_field_blanking_ms and ventricular_blanking_ms, plus noise_window_ms and av_delay_ms, must fit in the lower rate's interval"
+  noise_window_at_upper_rate  | "ventricular_blanking_ms plus noise_window_ms must fit in the upper rate's interval"
 }
 
 // These compare rates by multiplying, so they don't share the code's rounding.
@@ -75,6 +77,12 @@ pub spec fn Parameters.has(self, contradiction: Contradiction) -> Bool {
     :av_delay_all_blanked => @crosstalk_blanking_ms >= @av_delay_ms
     :atrium_overblanked => @far_field_blanking_ms > @atrial_refractory_ms
     :ventricle_overblanked => @ventricular_blanking_ms > @ventricular_refractory_ms
+    :noise_window_at_lower_rate => is_slower_than(
+      @lower_rate_bpm,
+      max(@far_field_blanking_ms, @ventricular_blanking_ms) + @noise_window_ms + @av_delay_ms,
+    )
+    :noise_window_at_upper_rate =>
+      not is_faster_than(@upper_rate_bpm, @ventricular_blanking_ms + @noise_window_ms - 1)
   }
 }
 
@@ -86,6 +94,7 @@ pub fn contradiction_in(given: Parameters) -> Contradiction? {
   claim if result is some(found) { given.has(found) } else { given.is_consistent() }
 
   upper_interval_ms = given.upper_interval_ms()
+  blanking_ms = max(given.far_field_blanking_ms, given.ventricular_blanking_ms)
   if given.lower_interval_ms() <= upper_interval_ms {
     :rates_crossed
   } else if given.mode_switch_rate_bpm <= given.upper_rate_bpm {
@@ -102,6 +111,10 @@ pub fn contradiction_in(given: Parameters) -> Contradiction? {
     :atrium_overblanked
   } else if given.ventricular_blanking_ms > given.ventricular_refractory_ms {
     :ventricle_overblanked
+  } else if blanking_ms + given.noise_window_ms + given.av_delay_ms > given.lower_interval_ms() {
+    :noise_window_at_lower_rate
+  } else if given.ventricular_blanking_ms + given.noise_window_ms > upper_interval_ms {
+    :noise_window_at_upper_rate
   } else {
     none
   }

@@ -43,6 +43,26 @@ test "each contradiction begins at an exact value" {
     == :ventricle_overblanked
 }
 
+test "the noise window after a ventricular beat may close just as a pace is due, and no later" {
+  fast = Changes { lower_rate_bpm: 150, upper_rate_bpm: 160, atrial_refractory_ms: 200 }
+  blanked = each(
+    Changes { ..fast, far_field_blanking_ms: 200 },
+    Changes { ..fast, ventricular_blanking_ms: 200 },
+  )
+  expect judge(Changes { ..blanked, noise_window_ms: 50 }) is none
+  expect judge(Changes { ..blanked, noise_window_ms: 51 }) == :noise_window_at_lower_rate
+
+  fastest = Changes {
+    upper_rate_bpm: 210,
+    mode_switch_rate_bpm: 250,
+    atrial_refractory_ms: 100,
+    ventricular_blanking_ms: 200,
+  }
+
+  expect judge(Changes { ..fastest, noise_window_ms: 86 }) is none
+  expect judge(Changes { ..fastest, noise_window_ms: 87 }) == :noise_window_at_upper_rate
+}
+
 test "changes are judged together" {
   expect judge(Changes { lower_rate_bpm: 125 }) == :rates_crossed
   expect judge(Changes { lower_rate_bpm: 125, upper_rate_bpm: 140 }) is none
