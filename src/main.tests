@@ -513,6 +513,32 @@ test "a request that's sent in time counts, even if the server is too stuck writ
   })
 }
 
+// The scene's own connections can't write without reading, so this opens one that can.
+fn connect_holder() -> net.Conn {
+  socket = net.connect("127.0.0.1", 8090)
+  expect Net.write(socket, concat([frame(subscribe), frame(temporary_90)])) is :sent
+  socket
+}
+
+// Reads up to the reply that has this time, and fails the test if the connection ends first.
+fn read_until_ok(socket: net.Conn, at_ms: Int) {
+  var received = List<u8>()
+  while not received.ends_with("\{\"type\":\"ok\",\"at_ms\":{at_ms}}") {
+    expect Net.read(socket, edit received, 65_536) is :ok(_)
+  }
+}
+
+test "a request of the largest size counts too, when it's sent in time behind a stuck write" {
+  with_server(() => {
+    socket = connect_holder()
+    flood_late_in_the_minute()
+    expect Net.write(socket, frame(ping.pad_end(4096))) is :sent
+    wait(20s)
+    read_until_ok(socket, 10_000)
+    expect status().temporary is not none
+  })
+}
+
 test "a real clock runs by itself, and can't be advanced" {
   with_real_clock(() => {
     expect is_refused(ask("a", advance_by(1000)), "clock_is_real")
