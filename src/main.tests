@@ -493,26 +493,6 @@ test "a minute of silence ends temporary settings, even if the server only just 
   })
 }
 
-test "a request that's sent in time counts, even if the server is too stuck writing to read it" {
-  with_server(() => {
-    // The scene's own connections can't write without reading.
-    socket = net.connect("127.0.0.1", 8090)
-    expect Net.write(socket, concat([frame(subscribe), frame(temporary_90)])) is :sent
-    flood_late_in_the_minute()
-    expect Net.write(socket, frame(ping)) is :sent
-    wait(20s)
-    tell("b", advance_by(1000))
-    expect status().temporary is not none
-
-    var received = List<u8>()
-    while not received.ends_with(`{"type":"ok","at_ms":11000}`) {
-      expect Net.read(socket, edit received, 65_536) is :ok(_)
-    }
-
-    expect status().temporary is not none
-  })
-}
-
 // The scene's own connections can't write without reading, so this opens one that can.
 fn connect_holder() -> net.Conn {
   socket = net.connect("127.0.0.1", 8090)
@@ -526,6 +506,28 @@ fn read_until_ok(socket: net.Conn, at_ms: Int) {
   while not received.ends_with("\{\"type\":\"ok\",\"at_ms\":{at_ms}}") {
     expect Net.read(socket, edit received, 65_536) is :ok(_)
   }
+}
+
+test "a request that's sent in time counts, even if the server is too stuck writing to read it" {
+  set_time_limit(120s)
+  with_server(() => {
+    // However large it is, however much of it was read before, and whether or not more events come.
+    request = frame(ping.pad_end(each(15, 1000, 4094, 4095, 4096)))
+    sent_early = each(0, 1, 5, request.size - 1)
+    later_ms = each(0, 1000)
+
+    socket = connect_holder()
+    wait(1s)
+    expect Net.write(socket, request[..sent_early]) is :sent
+    flood_late_in_the_minute()
+    expect Net.write(socket, request[sent_early..]) is :sent
+    wait(20s)
+    if later_ms > 0 { tell("b", advance_by(later_ms)) }
+    expect status().temporary is not none
+
+    read_until_ok(socket, 10_000 + later_ms)
+    expect status().temporary is not none
+  })
 }
 
 test "a request of the largest size counts too, when it's sent in time behind a stuck write" {
