@@ -60,8 +60,12 @@ pub fn handle_connection(edit connection: Connection) fails EndReason {
       silence_deadline = Clock.monotonic() + options.idle_timeout
     }
 
-    // A pulled cable closes nothing, so silence has to count as a dropped connection.
-    if Clock.monotonic() >= silence_deadline { fail :idle }
+    // A pulled cable closes nothing, so silence has to count as a dropped connection. But a request
+    // that was sent in time may take more reads to find.
+    if Clock.monotonic() >= silence_deadline {
+      if has_unread_input(connection.socket) { continue }
+      fail :idle
+    }
 
     // A write to such a console can get stuck, and mustn't put that off.
     if is_behind(feed) {
@@ -76,10 +80,12 @@ pub fn handle_connection(edit connection: Connection) fails EndReason {
 
 // Returns at the deadline, unless the console has sent something that's still to be read.
 fn wait_for_silence(socket: net.ConnId, deadline: MonotonicTime) {
-  if tasks.sleep(deadline - Clock.monotonic()) is :woke and Net.peek(socket) is :has_input {
+  if tasks.sleep(deadline - Clock.monotonic()) is :woke and has_unread_input(socket) {
     _ = tasks.sleep(forever)
   }
 }
+
+fn has_unread_input(socket: net.ConnId) -> Bool { Net.peek(socket) is :has_input }
 
 fn is_behind(feed: Feed) -> Bool { feed.next_seq is some(seq) and seq < end_of_log() }
 
