@@ -493,6 +493,21 @@ test "a minute of silence ends temporary settings, even if the server only just 
   })
 }
 
+test "a minute of silence ends temporary settings, even if the cable is pulled in mid-frame" {
+  with_server(() => {
+    tell("a", subscribe)
+    tell("a", temporary_90)
+    wait(10s)
+    expect send_bytes("a", frame(ping)[..5]).is_empty()
+    wait(45s)
+    tell("b", dense_noise)
+    for _ in 0..3 { tell("b", advance_by(2000)) }
+
+    wait(5s)
+    expect status().temporary is none
+  })
+}
+
 // The scene's own connections can't write without reading, so this opens one that can.
 fn connect_holder() -> net.Conn {
   socket = net.connect("127.0.0.1", 8090)
