@@ -556,6 +556,38 @@ test "a request of the largest size counts too, when it's sent in time behind a 
   })
 }
 
+type Traffic = quiet | trickle | flood
+
+// Each of the last two is more than a connection holds.
+fn make_traffic(traffic: Traffic) {
+  match traffic {
+    :quiet => {}
+    :trickle => for _ in 0..5 { tell("b", advance_by(1000)) }
+    :flood => tell("b", advance_by(7000))
+  }
+}
+
+test "temporary settings end within a minute of a pulled cable, whatever was on its way" {
+  set_time_limit(120s)
+  with_server(() => {
+    socket = connect_holder()
+    tell("b", dense_noise)
+    wait(10s)
+    make_traffic(each(Traffic.quiet, Traffic.trickle))
+
+    // These are the console's last bytes. It never reads, and never closes.
+    requests: List<Text> = each([], [ping], [ping, advance_by(4000)])
+    unfinished = frame(ping)[..each(0, 1, 5)]
+    expect Net.write(socket, concat([requests.flat_map(text => frame(text)), unfinished])) is :sent
+    pulled_at = Clock.monotonic()
+
+    wait(each(1s, 45s))
+    make_traffic(each(Traffic.all))
+    wait(pulled_at + 61s - Clock.monotonic())
+    expect status().temporary is none
+  })
+}
+
 test "a real clock runs by itself, and can't be advanced" {
   with_real_clock(() => {
     expect is_refused(ask("a", advance_by(1000)), "clock_is_real")
