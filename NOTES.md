@@ -59,7 +59,8 @@ The heart:
 Connections:
 - The minute of silence is real time, whatever the clock. Part of a frame doesn't count as a request.
 - A console that stops reading for a minute, while the server has more for it, is dropped too.
-- Events that are stuck on their way to a console don't lengthen its minute of silence. But if it has
-  sent something that's unanswered, even part of a frame, the server first waits for that write.
+- Events that are stuck on their way to a console don't lengthen its minute of silence. But the server
+  first waits for a stuck write if a reply is behind it, or if the console has sent anything since it
+  got stuck, even part of a frame.
 - A console that subscribes again keeps its place in the events.
 - An unknown or repeated field is a `bad_request`. A setting that's `null` is left as it was.

@@ -67,11 +67,15 @@ pub fn handle_connection(edit connection: Connection) fails EndReason {
       fail :idle
     }
 
-    // A write to such a console can get stuck, and mustn't put that off.
+    // A write to such a console can get stuck, and mustn't put that off. So none is left held back
+    // for the next wait to make.
     if is_behind(feed) {
       socket = connection.socket
       tasks.cancel_when(
-        () => send_events(edit connection, edit feed, end_of_log()),
+        () => {
+          send_events(edit connection, edit feed, end_of_log())
+          connection.flush()
+        },
         () => wait_for_silence(socket, silence_deadline),
       )
     }
