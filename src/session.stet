@@ -11,8 +11,11 @@ import ./protocol { Goodbye, GoodbyeReason, Message, header_size, max_request_si
 import ./shared_bench { events_added }
 
 const max_batch_size = 256
+const max_silence = 60s
 
 pub const options: listener.Options = listener.Options {
+  // A session times silence itself, since the listener allows more to a console that's reading.
+  idle_timeout: forever,
   shutdown_timeout: 4s,
   files_per_connection: 0,
   memory_per_connection: 256 << 10,
@@ -45,7 +48,7 @@ pub fn handle_connection(edit connection: Connection) fails EndReason {
   claim never uses Feed.unsubscribe except [answer]
 
   session = Session { console: shared_bench.change(bench => bench.new_console_id()) }
-  var feed = Feed(), silence_deadline = Clock.monotonic() + options.idle_timeout
+  var feed = Feed(), silence_deadline = Clock.monotonic() + max_silence
   loop {
     connection.mark_idle()
     woken_by = connection.wait_for_more_input_or(
@@ -57,7 +60,7 @@ pub fn handle_connection(edit connection: Connection) fails EndReason {
       // The client may be speaking some other protocol, so nothing more that it sends is run.
       if not protocol.is_json(body) { return connection.send(goodbye(:not_json)) }
       answer(edit connection, edit feed, session.console, body)
-      silence_deadline = Clock.monotonic() + options.idle_timeout
+      silence_deadline = Clock.monotonic() + max_silence
     }
 
     // A pulled cable closes nothing, so silence has to count as a dropped connection. But a request
