@@ -158,9 +158,10 @@ Of a connection (`src/session.stet`, `src/feed.stet`):
 
 - Its requests run under an id that no other console has. However its handler returns or fails, that
   console is released, which ends its temporary settings and nobody else's.
-- A subscriber is sent the log's events in order, and once each. Any that it skips are counted exactly
-  by a `gap`, which only happens when they're more than 65,536 behind. A parsed request's reply is
-  sent after the events that came before it.
+- Answering a frame runs no request but the one that it holds. That's run once, and gets one reply.
+- A subscriber is sent the log's events from its `subscribe` on, in order, and once each. Any that it
+  skips are counted exactly by a `gap`, which only happens when they're more than 65,536 behind. A
+  parsed request's reply is sent after the events that came before it.
 
 ### Where the proofs stop
 

@@ -2,7 +2,8 @@
 import ./event_log { Batch, Event }
 import ./protocol { Gap, Marker, Message }
 
-pub type Feed {
+// A copy would let a console be told of the same events twice.
+pub unique type Feed {
   // The first event that the console hasn't been told of, if it has subscribed.
   pub readonly next_seq: Int? = none,
 
@@ -32,7 +33,11 @@ spec fn is_marker_of(message: Message, event: Event) -> Bool {
     and marker.label == event.label.code
 }
 
-pub fn Feed.new() -> Feed { Feed {} }
+pub fn Feed.new() -> Feed {
+  claim result.next_seq is none
+
+  Feed {}
+}
 
 // A console that has subscribed already keeps its place.
 pub fn Feed.subscribe(edit self, end_seq: Int) {

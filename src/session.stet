@@ -26,6 +26,7 @@ unique type Session { console: ConsoleId } cleanup release(console)
 
 fn release(console: ConsoleId) {
   claim Programs.release(console: console) returned _
+  claim before Programs.release(_, released) { released == console }
 
   shared_bench.change(bench => bench.programs.release(console))
 }
@@ -40,6 +41,8 @@ pub fn handle_connection(edit connection: Connection) fails EndReason {
   claim last Bench.new_console_id returned console
     and last release(released) returned _
     and released == console
+
+  claim never uses commands.run except [answer]
 
   // It has one feed, which only moves where that's proved to be right.
   claim Feed.new.calls.size <= 1
@@ -122,6 +125,14 @@ fn answer(edit connection: Connection, edit feed: Feed, console: ConsoleId, body
     }
   }
 
+  // Nothing is run but the frame's own request, and that's run once and answered once.
+  claim before commands.run(_, _, request) {
+    last protocol.parse_request(body) returned parsed and request == parsed
+  }
+
+  claim shared_bench.change.calls.size <= 1
+  claim if succeeds { Connection.send.calls.size == Feed.tell.calls.size + 1 }
+
   // A subscription begins and ends just when the console asks.
   claim if succeeds and protocol.parse_request(body) returns :subscribe {
     feed.next_seq is not none
@@ -129,6 +140,10 @@ fn answer(edit connection: Connection, edit feed: Feed, console: ConsoleId, body
 
   claim if succeeds and protocol.parse_request(body) returns :unsubscribe { feed.next_seq is none }
   claim before Feed.subscribe(_, _) { last protocol.parse_request(body) returned :subscribe }
+  claim before Feed.subscribe(_, first_seq) {
+    any commands.run(bench, _, _) returned _ { first_seq == bench.log.end_seq }
+  }
+
   claim before Feed.unsubscribe(_) { last protocol.parse_request(body) returned :unsubscribe }
 
   request = protocol.parse_request(body) catch refusal {
@@ -136,8 +151,12 @@ fn answer(edit connection: Connection, edit feed: Feed, console: ConsoleId, body
     return connection.send(Message.error(refusal).framed())
   }
 
-  (reply, end_seq) =
-    shared_bench.change(bench => (commands.run(edit bench, console, request), bench.log.end_seq))
+  (reply, end_seq) = shared_bench.change(bench => {
+    claim commands.run.calls.size == 1
+
+    (commands.run(edit bench, console, request), bench.log.end_seq)
+  })
+
   send_events(edit connection, edit feed, end_seq)
   if request is :subscribe { feed.subscribe(end_seq) }
   if request is :unsubscribe { feed.unsubscribe() }
