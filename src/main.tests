@@ -304,6 +304,23 @@ test "temporary settings that are dropped before a beat never take effect" {
   })
 }
 
+test "a console that leaves takes nothing with it but its temporary settings" {
+  with_server(() => {
+    tell("a", `{"type":"program","av_delay_ms":200}`)
+    tell("a", `{"type":"set_heart","sinus_interval_ms":600}`)
+    tell("a", `{"type":"pause","chamber":"both","duration_ms":5000}`)
+    tell("a", advance_by(2000))
+    before = status()
+    tell("a", temporary_90)
+    close("a")
+    wait(10ms)
+
+    expect status() == before
+    tell("b", advance_by(3000))
+    expect counters() == "AP=5 VP=5 SET=1"
+  })
+}
+
 test "only their owner can alter temporary settings, and nobody can program beneath them" {
   with_server(() => {
     tell("a", temporary_90)
