@@ -9,11 +9,24 @@
   the cycle that's already running.
 - **Is there one pacemaker, or one for each connection?** We assume one, which all consoles share.
   Otherwise nobody could see temporary settings revert.
+- **Must every racing atrium switch the mode?** We assume not: beats that are blanked or taken for
+  noise don't count, so a race can look slower than it is. That's rare at the starting settings, and
+  common at others. With just `noise_window_ms` at 100, a race at 200 to 260 ms is followed for good,
+  and so is one at 180 to 280 ms with `far_field_blanking_ms` at 150. The upper rate still holds. The
+  alternatives are to refuse many more settings, or to have the pacemaker search for hidden beats.
+- **May slow noise stop the pacing?** We assume so, since pulses that are a whole noise window apart
+  look just like beats. At the starting settings, ventricular noise every 50 ms leaves a blocked heart
+  unpaced for as long as it lasts. The alternative is to take any rate that no heart has for noise.
+- **Has a console that's behind with its reading dropped?** We assume not yet, if it's waiting for a
+  reply or has sent anything since the server's write got stuck, even part of a frame or a half-close.
+  It keeps its temporary settings until it has read nothing for a minute, or the write ends. For a
+  slow reader that can be many minutes. The alternative is to drop it a minute after its last request.
 
 ## Rules that must always hold
 
 1. The pacemaker never paces a chamber faster than the upper rate, not even by a millisecond.
-2. The pacemaker never lets the ventricle wait longer than the lower rate allows.
+2. The pacemaker never lets the ventricle wait longer than the lower rate allows, counting from the
+   last beat that it paced or believed.
 3. A signal inside a blanking period never restarts a timer, or changes any later decision.
 4. Contradictory settings never take effect, and a refused change alters nothing.
 5. Settings change all together, and only between beats.

@@ -91,7 +91,7 @@ happened before a reply arrive before it. If it falls more than 65,536 events be
 |-|-|-|-|
 | `lower_rate_bpm` | 30–175 | 60 | The pacemaker paces to keep the ventricle this fast. |
 | `upper_rate_bpm` | 50–210 | 120 | It never paces faster than this. |
-| `mode_switch_rate_bpm` | 100–300 | 175 | It stops following an atrium that stays faster than this. |
+| `mode_switch_rate_bpm` | 100–300 | 175 | It stops following an atrium whose beats (`AS` and `AR`) stay faster than this. |
 | `av_delay_ms` | 30–350 | 150 | From an atrial beat to the ventricular pace. |
 | `atrial_blanking_ms` | 10–200 | 50 | Atrial sensing is off after an atrial beat, |
 | `far_field_blanking_ms` | 10–200 | 30 | and after a ventricular beat. |
@@ -172,9 +172,14 @@ Of a connection (`src/session.stet`, `src/feed.stet`):
 - They don't cover a call that panics. The release after a panic is only tested.
 - They don't say that anything happens in time. It's only tested that a dead or silent connection is
   noticed, that a waiting subscriber is woken, and that a real clock keeps the bench moving.
+- They don't say that a racing atrium switches the mode, since blanking and the noise window can hide
+  its beats. That's only tested, at the starting settings, and NOTES.md has races that don't.
 - They hold for any signals. The heart, what requests do to it, and its wiring to the pacemaker are
   only tested.
 
 The tests also compare every event of random sessions with those of a second pacemaker
 (`src/model.tests`), at settings from all over their ranges. The ranges themselves are checked at run
 time, as each request is read. So is that a subscriber never reads past the end of the log.
+
+`slow/silence.stet` checks the minute of silence on real sockets. It's too slow for
+`stet test --scripts`, and its first lines say how to run it.
