@@ -11,13 +11,13 @@
   Otherwise nobody could see temporary settings revert.
 - **Must every racing atrium switch the mode?** We assume not: beats that are blanked or taken for
   noise don't count, so a race can look slower than it is. That's rare at the starting settings, and
-  common at others. With just `noise_window_ms` at 100, a race at 200 to 260 ms is followed for good,
-  and so is one at 180 to 280 ms with `far_field_blanking_ms` at 150. The upper rate still holds. The
+  common at others. With just `noise_window_ms` at 100, a race at 200 to 260 ms can go unnoticed, and
+  so can one at 180 to 280 ms with `far_field_blanking_ms` at 150. The upper rate still holds. The
   alternatives are to refuse many more settings, or to have the pacemaker search for hidden beats.
 - **May slow noise stop the pacing?** We assume so, since pulses that are a whole noise window apart
   look just like beats. At the starting settings, ventricular noise every 50 ms leaves a blocked heart
   unpaced for as long as it lasts. The alternative is to take any rate that no heart has for noise.
-- **Has a console that's behind with its reading dropped?** We assume not yet, if it's waiting for a
+- **Does a silent console that's slow to read count as dropped?** We assume not, if it's waiting for a
   reply or has sent anything since the server's write got stuck, even part of a frame or a half-close.
   It keeps its temporary settings until it has read nothing for a minute, or the write ends. For a
   slow reader that can be many minutes. The alternative is to drop it a minute after its last request.

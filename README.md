@@ -168,7 +168,7 @@ Of a connection (`src/session.stet`, `src/feed.stet`):
 - They begin with a parsed request, and end with the messages that are handed to the connection.
   JSON, framing, the labels' spelling and the socket are only tested.
 - They don't follow the bench from one request to the next. That every connection works on the same
-  one, and that each change to it is kept, is only tested.
+  one, and that each change to it is kept, and kept just once, is only tested.
 - They don't cover a call that panics. The release after a panic is only tested.
 - They don't say that anything happens in time. It's only tested that a dead or silent connection is
   noticed, that a waiting subscriber is woken, and that a real clock keeps the bench moving.
