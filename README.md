@@ -65,8 +65,9 @@ A `chamber` is `atrium`, `ventricle` or `both`.
 A refused request changes nothing, and gets `{"type":"error","code":…,"message":…}`. The code is
 `bad_request`, `contradiction`, `temporary_in_use` or `clock_is_real`.
 
-**Send a request at least once a minute,** or the connection counts as dropped. When the server ends
-a connection, it tries to send `{"type":"goodbye","reason":…}`, where the reason is `silent`,
+**Send a request at least once a minute,** or the connection counts as dropped. A console that's slow
+to read can keep its temporary settings for longer than that, as NOTES.md explains. When the server
+ends a connection, it tries to send `{"type":"goodbye","reason":…}`, where the reason is `silent`,
 `too_long`, `not_json`, `full` or `shutdown`.
 
 ### Events
