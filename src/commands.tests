@@ -167,7 +167,7 @@ fn audit(steps: [(ConsoleNumber, Action, Span)]) -> Bench {
 
     expect (bench.now_ms() - auditor.last_ventricular_ms) * auditor.active.lower_rate_bpm < 60_000
     expect status_of(bench).active == auditor.active
-    expect (status_of(bench).mode is :ddi) == twin.pacemaker.is_ddi
+    expect status_of(bench).mode.name == twin.pacemaker.mode_code()
     expect bench.count(:settings_changed) == auditor.setting_changes
   }
 

@@ -651,3 +651,34 @@ test "a shutdown says goodbye to a subscriber that's busy with events" {
     expect receive("a").last() == `{"type":"goodbye","reason":"shutdown"}`
   })
 }
+
+fn program_mode(mode: Str) -> Text { "\{\"type\":\"program\",\"pacing_mode\":\"{mode}\"}" }
+
+const block = `{"type":"set_heart","av_block":true}`
+
+// Runs a scene in which console "a" has subscribed.
+fn with_subscriber(scenario: fn()) {
+  with_server(() => {
+    tell("a", subscribe)
+    scenario()
+  })
+}
+
+// Has console "a" advance the clock, and returns its events, as in "850 AP, 1000 VP".
+fn events_over(duration_ms: Int) -> Text {
+  send("a", advance_by(duration_ms))
+    .filter_map(body => match json.decode<protocol.Message>(body) {
+      :event(marker) => "{marker.at_ms} {marker.label}"
+      else => none
+    })
+    .join(", ")
+}
+
+test "ddi paces a blocked heart at the lower rate" {
+  with_subscriber(() => {
+    tell("a", block)
+    tell("a", program_mode("ddi"))
+    expect events_over(3000) == "800 AS, 950 VP, 950 SET, 1600 AS, 1950 VP, 2400 AS, 2950 VP"
+    expect status().mode == :ddi
+  })
+}

@@ -35,7 +35,7 @@ pub data Model {
   av_delay_left: Int? = none,
   since_scored: Int = 0,
   score: Int = 0,
-  is_ddi: Bool = false,
+  is_switched: Bool = false,
 }
 
 // Runs one millisecond, and returns the codes of its events.
@@ -45,7 +45,7 @@ pub fn Model.step(edit self, signals: Pulses, wanted: Parameters) -> List<Text> 
   @since_scored += 1
   @av_delay_left = @av_delay_left.map(left => left - 1)
 
-  was_ddi = @is_ddi
+  was_switched = @is_switched
   cycle_ms = @ventricle.since_beat
   var codes = List<Text>()
   if signals.atrium { codes.push(@sense_atrium()) }
@@ -67,16 +67,23 @@ pub fn Model.step(edit self, signals: Pulses, wanted: Parameters) -> List<Text> 
     if @is_wait_up(cycle_ms) or (is_av_delay_up and @may_pace(@ventricle)) { codes.push("VP") }
   }
 
-  if @is_ddi != was_ddi {
-    codes.push(if @is_ddi { "MS_ON" } else { "MS_OFF" })
+  if @is_switched != was_switched {
+    codes.push(if @is_switched { "MS_ON" } else { "MS_OFF" })
   }
 
   if codes.has("VS") or codes.has("VP") {
+    is_new_mode = wanted.pacing_mode != @active.pacing_mode
+    if is_new_mode and @is_switched { codes.push("MS_OFF") }
     if wanted != @active { codes.push("SET") }
+    if is_new_mode { @start_afresh() }
     @beat_ventricle(wanted)
   }
 
   codes
+}
+
+pub fn Model.mode_code(self) -> Text {
+  if @is_switched { "ddi" } else { @active.pacing_mode.name }
 }
 
 fn Model.is_wait_up(self, wait_ms: Int) -> Bool { (wait_ms + 1) * @active.lower_rate_bpm > 60_000 }
@@ -88,7 +95,7 @@ fn Model.sense_atrium(edit self) -> Text {
   code = "A" + @atrium.sense(is_refractory, @active)
   if code is "AS" | "AR" {
     is_fast = @since_scored * @active.mode_switch_rate_bpm < 60_000
-    @add_to_score(if is_fast { 1 } else if code == "AR" and not @is_ddi { 0 } else { -1 })
+    @add_to_score(if is_fast { 1 } else if code == "AR" and not @is_switched { 0 } else { -1 })
   }
 
   if code == "AS" {
@@ -96,14 +103,22 @@ fn Model.sense_atrium(edit self) -> Text {
     @av_delay_left = @active.av_delay_ms
   }
 
-  if @is_ddi { @av_delay_left = none }
+  if @mode_code() == "ddi" { @av_delay_left = none }
   code
 }
 
 fn Model.add_to_score(edit self, points: Int) {
+  if @active.pacing_mode is not :ddd { return }
   @since_scored = 0
   @score = (@score + points).clamp(0, 8)
-  if @score is 0 | 8 { @is_ddi = @score == 8 }
+  if @score is 0 | 8 { @is_switched = @score == 8 }
+}
+
+fn Model.start_afresh(edit self) {
+  @atrium.since_beat = 0
+  @since_scored = 0
+  @score = 0
+  @is_switched = false
 }
 
 fn Model.beat_atrium(edit self) {

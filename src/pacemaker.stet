@@ -7,7 +7,7 @@ part pacemaker_rules
 import ./channel { Channel, Verdict }
 import ./events { Label, Pulses }
 import ./rate_watch { RateWatch }
-import ./timing { Settings, is_faster_than, is_slower_than }
+import ./timing { Mode, Settings, is_faster_than, is_slower_than }
 
 type Phase =
   | awaiting_atrium  // The cycle has had no atrial beat yet.
@@ -19,22 +19,20 @@ pub type Pacemaker {
   pub readonly settings: Settings,
   pub readonly atrium: Channel = Channel(),
   pub readonly ventricle: Channel = Channel(),
-  atrial_rate: RateWatch = RateWatch(),
+  atrial_rate: RateWatch = RateWatch(0),
   phase: Phase = :awaiting_atrium,
 }
   claim if @atrial_rate.is_racing { @phase is not :tracking }
   claim @atrium.last_beat_ms <= @now_ms and @ventricle.last_beat_ms <= @now_ms
   claim (@phase is :awaiting_atrium) == (@atrium.last_beat_ms <= @ventricle.last_beat_ms)
 
-// The usual pacing codes. The ventricle follows the atrium in DDD, and doesn't in DDI.
-pub type Mode = ddd | ddi
-
 // What the pacemaker did in one millisecond.
 pub data Tick {
   atrial_signal: Verdict? = none,
   ventricular_signal: Verdict? = none,
   paces: Pulses = Pulses {},
-  new_mode: Mode? = none,
+  starts_mode_switch: Bool = false,
+  ends_mode_switch: Bool = false,
   has_new_settings: Bool = false,
 }
 
@@ -60,12 +58,13 @@ pub fn Pacemaker.new(settings: Settings) -> Pacemaker {
     and result.atrial_rate.last_beat_ms == 0
 
   var pacemaker = Pacemaker { settings }
-  pacemaker.begin_cycle(settings)
+  pacemaker.begin_mode(settings)
   pacemaker
 }
 
+// The mode that it's pacing in, which is the programmed one except during a mode switch.
 pub fn Pacemaker.mode(self) -> Mode {
-  if @atrial_rate.is_racing { :ddi } else { :ddd }
+  if @atrial_rate.is_racing { :ddi } else { @settings.pacing_mode }
 }
 
 // Runs the next millisecond. If it has a ventricular beat, the next cycle uses `next_settings`.
@@ -131,11 +130,12 @@ pub fn Pacemaker.step(edit self, signals: Pulses, next_settings: Settings) -> Ti
 
   // The mode switches just when the score says so, and each switch is reported.
   claim follows_mode_switch_rules(old self, result, self)
-  claim result.new_mode == if @mode() != (old self).mode() { some(@mode()) } else { none }
+  claim result.starts_mode_switch == ((old self).mode() is :ddd and @mode() is :ddi)
+  claim result.ends_mode_switch == ((old self).mode() is :ddi and @mode() is :ddd)
 
   // Whatever those rules say, an atrium that's slow enough to be followed is never given up on, and
   // nor is one that's only noisy.
-  claim if result.new_mode == :ddi {
+  claim if result.starts_mode_switch {
     (result.atrial_signal == :believed or result.atrial_signal == :refractory)
       and is_faster_than(old @settings.upper_rate_bpm, @now_ms - old @atrial_rate.last_beat_ms)
   }
@@ -145,7 +145,7 @@ pub fn Pacemaker.step(edit self, signals: Pulses, next_settings: Settings) -> Ti
   claim result.has_new_settings == (@settings != old @settings)
 
   @now_ms += 1
-  mode_before = @mode()
+  was_switched = @atrial_rate.is_racing
   var tick = Tick {}
   if signals.atrium { tick.atrial_signal = @hear_atrium() }
   if signals.ventricle { tick.ventricular_signal = @hear_ventricle() }
@@ -156,12 +156,18 @@ pub fn Pacemaker.step(edit self, signals: Pulses, next_settings: Settings) -> Ti
     tick.paces.ventricle = @now_ms >= @ventricular_pace_due_ms()
   }
 
+  tick.starts_mode_switch = @atrial_rate.is_racing and not was_switched
   if tick.ventricular_signal == :believed or tick.paces.ventricle {
     tick.has_new_settings = next_settings != @settings
-    @begin_cycle(next_settings)
+    if next_settings.pacing_mode == @settings.pacing_mode {
+      @begin_cycle(next_settings)
+    } else {
+      @begin_mode(next_settings)
+    }
   }
 
-  if @mode() != mode_before { tick.new_mode = @mode() }
+  // A new mode ends a switch, even one that began in this millisecond.
+  tick.ends_mode_switch = (was_switched or tick.starts_mode_switch) and not @atrial_rate.is_racing
   tick
 }
 
@@ -219,11 +225,11 @@ fn Pacemaker.hear_atrium(edit self) -> Verdict {
   }
 
   // Most of a racing atrium's beats are refractory, so those have to count too.
-  if verdict is :believed | :refractory {
+  if @settings.pacing_mode is :ddd and verdict is :believed | :refractory {
     @atrial_rate.count_signal(@now_ms, is_refractory, @settings)
   }
 
-  if @phase is :tracking and @atrial_rate.is_racing { @phase = :at_lower_rate }
+  if @phase is :tracking and @mode() is :ddi { @phase = :at_lower_rate }
   verdict
 }
 
@@ -237,7 +243,7 @@ fn Pacemaker.pace_atrium(edit self) {
 
   @atrium.record_beat(@now_ms, @settings.atrial_blanking_ms, @settings.noise_window_ms)
   @ventricle.blank(@now_ms, @settings.crosstalk_blanking_ms, @settings.noise_window_ms)
-  @atrial_rate.count_pace(@now_ms)
+  if @settings.pacing_mode is :ddd { @atrial_rate.count_pace(@now_ms) }
   @phase = :at_lower_rate
 }
 
@@ -247,6 +253,14 @@ fn Pacemaker.begin_cycle(edit self, settings: Settings) {
   @ventricle.record_beat(@now_ms, settings.ventricular_blanking_ms, settings.noise_window_ms)
   @atrium.blank(@now_ms, settings.far_field_blanking_ms, settings.noise_window_ms)
   @phase = :awaiting_atrium
+}
+
+// Starts as if both chambers had just beaten, so no pace can come too soon after a beat that the
+// old mode didn't time. The atrium gets only the ventricle's far-field blanking.
+fn Pacemaker.begin_mode(edit self, settings: Settings) {
+  @begin_cycle(settings)
+  @atrium.record_beat(@now_ms, settings.far_field_blanking_ms, settings.noise_window_ms)
+  @atrial_rate = RateWatch(@now_ms)
 }
 
 table atrial_label(verdict: Verdict) -> Label {
@@ -263,11 +277,6 @@ table ventricular_label(verdict: Verdict) -> Label {
   :blanked    => :ventricular_blanked
 }
 
-table mode_label(new_mode: Mode) -> Label {
-  :ddi => :mode_switch_on
-  :ddd => :mode_switch_off
-}
-
 // Lists what happened, in order.
 pub fn Tick.labels(self) -> List<Label> {
   claim result == @labels_due()
@@ -281,7 +290,8 @@ pub fn Tick.labels(self) -> List<Label> {
   if @ventricular_signal is some(verdict) { labels.push(ventricular_label(verdict)) }
   if @paces.atrium { labels.push(:atrial_pace) }
   if @paces.ventricle { labels.push(:ventricular_pace) }
-  if @new_mode is some(mode) { labels.push(mode_label(mode)) }
+  if @starts_mode_switch { labels.push(:mode_switch_on) }
+  if @ends_mode_switch { labels.push(:mode_switch_off) }
   if @has_new_settings { labels.push(:settings_changed) }
   labels
 }

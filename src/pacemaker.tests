@@ -182,3 +182,42 @@ test "atrial paces count as slow beats" {
 test "atrial noise isn't taken for racing" {
   expect only(strip(5000, atrial: beats(400, 20, 300)), ["MS", "AS"]) == "400 AS"
 }
+
+const ddi: Settings = Parameters { pacing_mode: :ddi }
+
+test "ddi neither follows the atrium nor switches, however it races" {
+  expect strip(2000, atrial: [600], settings: ddi) == "600 AS, 1000 VP, 1850 AP, 2000 VP"
+  expect only(strip(4500, atrial: beats(400, 250, 20), settings: ddi), ["VP", "MS"])
+    == "1000 VP, 2000 VP, 3000 VP, 4000 VP"
+}
+
+test "the upper rate counts from a new mode's start, but not from any other change" {
+  faster = Parameters { lower_rate_bpm: 100 }
+  expect strip(1600, next_settings: faster) == "850 AP, 1000 VP, 1000 SET, 1450 AP, 1600 VP"
+  expect strip(1600, next_settings: Parameters { ..faster, pacing_mode: :ddi })
+    == "850 AP, 1000 VP, 1000 SET, 1500 AP, 1600 VP"
+}
+
+test "a new mode starts with the blanking of 0 ms, and with any that's running" {
+  expect strip(1100, atrial: [1029, 1030], ventricular: [1099, 1100], next_settings: ddi)
+    == "850 AP, 1000 VP, 1000 SET, 1029 AB, 1030 AR, 1099 VB, 1100 VR"
+  expect strip(600, atrial: [500, 549, 599], ventricular: [510], next_settings: ddi)
+    == "500 AS, 510 VS, 510 SET, 549 AB, 599 AN"
+}
+
+// Races the atrium from 400 ms, so that the mode switches at 2400 ms. Asks for the other settings
+// in one millisecond, which has a ventricular beat, and returns that millisecond's events.
+fn events_of_change_in_race(change_ms: Int, next_settings: Settings) -> Text {
+  var pacemaker = Pacemaker(nominal)
+  race = beats(400, 250, 20)
+  for at in 1..change_ms { _ = pacemaker.step(Pulses { atrium: race.has(at) }, nominal) }
+  tick = pacemaker.step(Pulses { atrium: race.has(change_ms), ventricle: true }, next_settings)
+  tick.labels().map(label => copy label.code).join(" ")
+}
+
+test "leaving ddd ends a mode switch, even for ddi, and no other change does" {
+  expect events_of_change_in_race(2399, ddi) == "VS SET"
+  expect events_of_change_in_race(2400, ddi) == "AS VS MS_ON MS_OFF SET"
+  expect events_of_change_in_race(2401, ddi) == "VS MS_OFF SET"
+  expect events_of_change_in_race(2401, Parameters { av_delay_ms: 100 }) == "VS SET"
+}

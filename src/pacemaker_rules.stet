@@ -129,8 +129,8 @@ pub spec fn Tick.labels_due(self) -> [Label] {
     + label_if(@ventricular_signal == :blanked, :ventricular_blanked)
     + label_if(@paces.atrium, :atrial_pace)
     + label_if(@paces.ventricle, :ventricular_pace)
-    + label_if(@new_mode == :ddi, :mode_switch_on)
-    + label_if(@new_mode == :ddd, :mode_switch_off)
+    + label_if(@starts_mode_switch, :mode_switch_on)
+    + label_if(@ends_mode_switch, :mode_switch_off)
     + label_if(@has_new_settings, :settings_changed)
 }
 

@@ -2,8 +2,7 @@
 // hold one JSON object.
 import json { Json }
 import ./heart { BeatInterval, Milliseconds, NoiseInterval, Rhythm, Site }
-import ./pacemaker { Mode }
-import ./timing { Changes, Parameters }
+import ./timing { Changes, Mode, Parameters }
 
 pub const header_size = 2
 pub const max_request_size = 4096

@@ -9,13 +9,14 @@ const full_score = 8
 pub type Score = Int where 0 <= it <= full_score
 
 pub type RateWatch {
-  pub readonly last_beat_ms: Int = 0,
+  pub readonly last_beat_ms: Int,
   pub readonly score: Score = 0,
   pub readonly is_racing: Bool = false,
 }
   claim if @is_racing { @score > 0 } else { @score < full_score }
 
-pub fn RateWatch.new() -> RateWatch { RateWatch {} }
+// A new watch acts as if the atrium had just beaten.
+pub fn RateWatch.new(now_ms: Int) -> RateWatch { RateWatch { last_beat_ms: now_ms } }
 
 pub fn RateWatch.count_signal(edit self, now_ms: Int, is_refractory: Bool, settings: Settings) {
   is_fast = settings.is_racing_interval(now_ms - @last_beat_ms)

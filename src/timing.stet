@@ -11,8 +11,12 @@ pub type Blanking = Int where 10 <= it <= 200
 pub type Refractory = Int where 100 <= it <= 500
 pub type NoiseWindow = Int where 10 <= it <= 100
 
+// The usual pacing codes. The ventricle follows the atrium in DDD, and doesn't in DDI.
+pub type Mode = ddd | ddi
+
 // Each of these is in its own range, but together they may make no sense.
 pub data Parameters {
+  pacing_mode: Mode = :ddd,
   lower_rate_bpm: LowerRate = 60,
   upper_rate_bpm: UpperRate = 120,
   mode_switch_rate_bpm: ModeSwitchRate = 175,  // An atrium that's faster than this is racing.
@@ -146,6 +150,7 @@ pub proof fn settings_are_workable(settings: Settings) {
 
 // New values for some of the parameters.
 pub data Changes {
+  pacing_mode: Mode? = none,
   lower_rate_bpm: LowerRate? = none,
   upper_rate_bpm: UpperRate? = none,
   mode_switch_rate_bpm: ModeSwitchRate? = none,
@@ -164,6 +169,7 @@ pub Changes is Json
 // What a console asks for: the values that it names, and the base's for the rest.
 pub spec fn Changes.over(self, base: Parameters) -> Parameters {
   var asked = base
+  if @pacing_mode is some(value) { asked.pacing_mode = value }
   if @lower_rate_bpm is some(value) { asked.lower_rate_bpm = value }
   if @upper_rate_bpm is some(value) { asked.upper_rate_bpm = value }
   if @mode_switch_rate_bpm is some(value) { asked.mode_switch_rate_bpm = value }
@@ -186,6 +192,7 @@ pub fn Changes.applied_to(self, base: Settings) -> Settings fails Contradiction 
   claim if fails found { @over(base).has(found) }
 
   changed = Parameters {
+    pacing_mode: @pacing_mode else base.pacing_mode,
     lower_rate_bpm: @lower_rate_bpm else base.lower_rate_bpm,
     upper_rate_bpm: @upper_rate_bpm else base.upper_rate_bpm,
     mode_switch_rate_bpm: @mode_switch_rate_bpm else base.mode_switch_rate_bpm,
