@@ -5,6 +5,7 @@ pub type Verdict =
   | refractory  // heard, but too early to act on
   | noise       // heard, but too soon after another signal to have come from a heart
   | blanked     // not heard, since sensing was switched off
+  | unsensed    // not heard, since the mode doesn't sense this chamber
 
 pub type Channel {
   pub readonly last_beat_ms: Int = 0,      // when it last paced, or believed a signal

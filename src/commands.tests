@@ -5,9 +5,9 @@ import random { Rng }
 import ./event_log { Event }
 import ./events { Pulses }
 import ./heart { Heart, Rhythm, Site }
-import ./model { Model }
+import ./model { Model, paces, senses }
 import ./protocol { Advance, Noise, Pause, Race, Target }
-import ./timing { Changes, Parameters, Settings }
+import ./timing { Changes, Mode, Parameters, Settings }
 
 type ConsoleNumber = Int where 1 <= it <= 2
 type Interval = Int where 100 <= it <= 1500
@@ -61,15 +61,19 @@ fn Auditor.check(edit self, event: Event) {
   code = event.label.code
   expect (at - @last_ventricular_ms) * @active.lower_rate_bpm <= 60_000
   if code == "AP" {
+    expect paces(@active, 'a')
     expect (at - @last_atrial_ms) * @active.upper_rate_bpm >= 60_000
   }
 
   if code == "VP" {
+    expect paces(@active, 'v')
     expect (at - @last_ventricular_ms) * @active.upper_rate_bpm >= 60_000
   }
 
   if code is "AS" | "AR" | "AN" | "AB" { expect (code == "AB") == (at < @atrium_deaf_until_ms) }
   if code is "VS" | "VR" | "VN" | "VB" { expect (code == "VB") == (at < @ventricle_deaf_until_ms) }
+  if code is "AS" | "AR" | "AN" | "AB" | "AU" { expect (code != "AU") == senses(@active, 'a') }
+  if code is "VS" | "VR" | "VN" | "VB" | "VU" { expect (code != "VU") == senses(@active, 'v') }
   if code == "SET" { expect at == @last_ventricular_ms }
 
   if code is "AP" | "AS" {
@@ -182,9 +186,10 @@ test "the events obey the rules, whatever consoles do" (
 }
 
 // Draws each parameter evenly from its whole range, where generated ones lean toward the ends.
-fn draw_settings(edit rng: Rng) -> Settings {
+fn draw_settings(edit rng: Rng, modes: [Mode]) -> Settings {
   loop {
     drawn = Parameters {
+      pacing_mode: modes[rng.below(modes.size)],
       lower_rate_bpm: 30 + rng.below(146),
       upper_rate_bpm: 50 + rng.below(161),
       mode_switch_rate_bpm: 100 + rng.below(201),
@@ -202,17 +207,15 @@ fn draw_settings(edit rng: Rng) -> Settings {
   }
 }
 
-// Nothing makes a generated session reach every label, so these long ones check that they do.
-test "the events obey the rules through races and noise, at settings from all over their ranges" {
-  set_time_limit(120s)
-  var rng = random.new(each(1, 2, 3, 4)), steps = List<(ConsoleNumber, Action, Span)>()
-  for _ in 0..20 {
+fn draw_session(seed: u64, rounds: Int, modes: [Mode]) -> List<(ConsoleNumber, Action, Span)> {
+  var rng = random.new(seed), steps = List<(ConsoleNumber, Action, Span)>()
+  for _ in 0..rounds {
     round: List<Action> = [
-      :program(draw_settings(edit rng)),
+      :program(draw_settings(edit rng, modes)),
       :set_heart(300 + rng.below(1200), 100 + rng.below(1400), rng.below(2) == 0),
       :race(:atrium, 100 + rng.below(400), 6000),
       :noise(Site.all[rng.below(3)], 5 + rng.below(116), 1 + rng.below(3000)),
-      :temporary(draw_settings(edit rng)),
+      :temporary(draw_settings(edit rng, modes)),
       :race(:ventricle, 100 + rng.below(900), 1 + rng.below(3000)),
       :pause(Site.all[rng.below(3)], 1 + rng.below(6000)),
       :extra_beat(Site.all[rng.below(3)]),
@@ -222,6 +225,21 @@ test "the events obey the rules through races and noise, at settings from all ov
     for action in round { steps.push((1, action, 1 + rng.below(4000))) }
   }
 
-  bench = audit(steps)
-  for label in Label.all { expect bench.count(label) >= 3 }
+  steps
+}
+
+// Nothing makes a generated session reach every label, so these long ones check that they do.
+test "the events obey the rules through races and noise, at settings from all over their ranges" {
+  set_time_limit(120s)
+  bench = audit(draw_session(each(1, 2, 3, 4), rounds: 20, modes: [:ddd]))
+  for label in Label.all {
+    count = bench.count(label)
+    expect if label is :atrial_unsensed | :ventricular_unsensed { count == 0 } else { count >= 3 }
+  }
+}
+
+test "they obey them in every mode too, and across changes of mode" {
+  set_time_limit(120s)
+  bench = audit(draw_session(each(1, 2, 3, 4), rounds: 100, modes: Mode.all))
+  for label in Label.all { expect bench.count(label) >= 1 }
 }

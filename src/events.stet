@@ -9,11 +9,13 @@ pub table Label          | code: Str {
   atrial_refractory      | "AR"
   atrial_noise           | "AN"
   atrial_blanked         | "AB"
+  atrial_unsensed        | "AU"
   ventricular_pace       | "VP"
   ventricular_sense      | "VS"
   ventricular_refractory | "VR"
   ventricular_noise      | "VN"
   ventricular_blanked    | "VB"
+  ventricular_unsensed   | "VU"
   mode_switch_on         | "MS_ON"
   mode_switch_off        | "MS_OFF"
   settings_changed       | "SET"

@@ -131,7 +131,8 @@ test "a healthy heart isn't paced, and the counters can be cleared" {
     tell("a", `{"type":"clear_counters"}`)
     expect ask("a", `{"type":"counters"}`)
       == `{"type":"counters","at_ms":60000,"counts":{"AP":0,`
-        + `"AS":0,"AR":0,"AN":0,"AB":0,"VP":0,"VS":0,"VR":0,"VN":0,"VB":0,"MS_ON":0,"MS_OFF":0,"SET":0}}`
+        + `"AS":0,"AR":0,"AN":0,"AB":0,"AU":0,"VP":0,"VS":0,"VR":0,"VN":0,"VB":0,"VU":0,`
+        + `"MS_ON":0,"MS_OFF":0,"SET":0}}`
   })
 }
 
@@ -680,5 +681,59 @@ test "ddi paces a blocked heart at the lower rate" {
     tell("a", program_mode("ddi"))
     expect events_over(3000) == "800 AS, 950 VP, 950 SET, 1600 AS, 1950 VP, 2400 AS, 2950 VP"
     expect status().mode == :ddi
+  })
+}
+
+test "vvi takes effect at the next beat, and then ignores the atrium" {
+  with_subscriber(() => {
+    tell("a", block)
+    tell("a", program_mode("vvi"))
+    expect status().mode == :ddd and status().pending
+    expect events_over(3000) == "800 AS, 950 VP, 950 SET, 1600 AU, 1950 VP, 2400 AU, 2950 VP"
+    expect status().mode == :vvi
+    expect counters() == "AS=1 AU=2 VP=3 SET=1"
+  })
+}
+
+test "voo paces through a healthy heart's beats" {
+  with_subscriber(() => {
+    tell("a", program_mode("voo"))
+    expect events_over(3000)
+      == "800 AS, 940 VS, 940 SET, 1600 AU, 1740 VU, 1940 VP, 2400 AU, 2540 VU, 2940 VP"
+  })
+}
+
+test "the upper rate holds back doo's first atrial pace, counting from the fresh start" {
+  with_subscriber(() => {
+    tell("a", `{"type":"temporary","pacing_mode":"doo","lower_rate_bpm":100}`)
+    expect events_over(2200)
+      == "800 AS, 940 VS, 940 SET, 1440 AP, 1540 VP, 1990 AP, 2130 VU, 2140 VP"
+  })
+}
+
+test "leaving ddd during a mode switch ends the switch" {
+  with_subscriber(() => {
+    tell("a", block)
+    _ = events_over(1000)
+    tell("a", `{"type":"race","chamber":"atrium","interval_ms":300,"duration_ms":60000}`)
+    expect events_over(3000).contains("3700 MS_ON")
+    expect status().mode == :ddi and status().active.pacing_mode == :ddd
+
+    tell("a", program_mode("vvi"))
+    expect events_over(1000) == "4250 VP, 4250 MS_OFF, 4250 SET, 4300 AU, 4600 AU, 4900 AU"
+    expect status().mode == :vvi
+  })
+}
+
+test "an unknown mode is refused, and so is a contradiction in settings that a mode doesn't use" {
+  with_server(() => {
+    for value in [`"vdd"`, `"VVI"`, `""`, "3", "true", `["vvi"]`, `{"vvi":null}`, `{"vvi":[]}`] {
+      expect is_refused(ask("a", `{"type":"program","pacing_mode":` + value + "}"), "bad_request")
+    }
+
+    reply = ask("a", `{"type":"program","pacing_mode":"vvi","av_delay_ms":300}`)
+    expect is_refused(reply, "contradiction")
+    expect status().active == nominal and not status().pending
+    expect ask("a", `{"type":"status"}`).contains(`"mode":"ddd","active":{"pacing_mode":"ddd",`)
   })
 }

@@ -27,6 +27,16 @@ fn Lead.blank(edit self, duration_ms: Int, settings: Parameters) {
   if @quiet_for < settings.noise_window_ms { @quiet_for = -@blanking_left }
 }
 
+// A mode's first letter is the chamber that it paces, and its second the one that it senses. That's
+// "a" or "v", or else "d" for both or "o" for neither.
+pub fn paces(settings: Parameters, chamber: u8) -> Bool {
+  [chamber, 'd'].has(settings.pacing_mode.name[0])
+}
+
+pub fn senses(settings: Parameters, chamber: u8) -> Bool {
+  [chamber, 'd'].has(settings.pacing_mode.name[1])
+}
+
 pub data Model {
   active: Parameters = Parameters {},
   atrium: Lead = Lead { blanking_left: 30 },
@@ -49,12 +59,11 @@ pub fn Model.step(edit self, signals: Pulses, wanted: Parameters) -> List<Text> 
   cycle_ms = @ventricle.since_beat
   var codes = List<Text>()
   if signals.atrium { codes.push(@sense_atrium()) }
-  if signals.ventricle {
-    codes.push("V" + @ventricle.sense(cycle_ms < @active.ventricular_refractory_ms, @active))
-  }
+  if signals.ventricle { codes.push(@sense_ventricle()) }
 
   if not codes.has("VS") {
-    if not @has_atrium_beaten
+    if paces(@active, 'a')
+        and not @has_atrium_beaten
         and @is_wait_up(cycle_ms + @active.av_delay_ms)
         and @may_pace(@atrium) {
       codes.push("AP")
@@ -90,7 +99,13 @@ fn Model.is_wait_up(self, wait_ms: Int) -> Bool { (wait_ms + 1) * @active.lower_
 
 fn Model.may_pace(self, lead: Lead) -> Bool { lead.since_beat * @active.upper_rate_bpm >= 60_000 }
 
+fn Model.sense_ventricle(edit self) -> Text {
+  if not senses(@active, 'v') { return "VU" }
+  "V" + @ventricle.sense(@ventricle.since_beat < @active.ventricular_refractory_ms, @active)
+}
+
 fn Model.sense_atrium(edit self) -> Text {
+  if not senses(@active, 'a') { return "AU" }
   is_refractory = @has_atrium_beaten or @ventricle.since_beat < @active.atrial_refractory_ms
   code = "A" + @atrium.sense(is_refractory, @active)
   if code is "AS" | "AR" {

@@ -151,7 +151,9 @@ pub fn Pacemaker.step(edit self, signals: Pulses, next_settings: Settings) -> Ti
   if signals.ventricle { tick.ventricular_signal = @hear_ventricle() }
 
   if tick.ventricular_signal != :believed {
-    tick.paces.atrium = @phase is :awaiting_atrium and @now_ms >= @atrial_pace_due_ms()
+    tick.paces.atrium = @settings.pacing_mode.paces_atrium
+      and @phase is :awaiting_atrium
+      and @now_ms >= @atrial_pace_due_ms()
     if tick.paces.atrium { @pace_atrium() }
     tick.paces.ventricle = @now_ms >= @ventricular_pace_due_ms()
   }
@@ -216,6 +218,7 @@ fn Pacemaker.ventricular_pace_due_ms(self) -> Int {
 fn Pacemaker.hear_atrium(edit self) -> Verdict {
   proved require @ventricle.last_beat_ms < @now_ms
 
+  if not @settings.pacing_mode.senses_atrium { return :unsensed }
   is_refractory = @phase is not :awaiting_atrium
     or @now_ms < @ventricle.last_beat_ms + @settings.atrial_refractory_ms
   verdict = @atrium.hear(@now_ms, is_refractory, @settings.noise_window_ms)
@@ -234,6 +237,7 @@ fn Pacemaker.hear_atrium(edit self) -> Verdict {
 }
 
 fn Pacemaker.hear_ventricle(edit self) -> Verdict {
+  if not @settings.pacing_mode.senses_ventricle { return :unsensed }
   is_refractory = @now_ms < @ventricle.last_beat_ms + @settings.ventricular_refractory_ms
   @ventricle.hear(@now_ms, is_refractory, @settings.noise_window_ms)
 }
@@ -268,6 +272,7 @@ table atrial_label(verdict: Verdict) -> Label {
   :refractory => :atrial_refractory
   :noise      => :atrial_noise
   :blanked    => :atrial_blanked
+  :unsensed   => :atrial_unsensed
 }
 
 table ventricular_label(verdict: Verdict) -> Label {
@@ -275,6 +280,7 @@ table ventricular_label(verdict: Verdict) -> Label {
   :refractory => :ventricular_refractory
   :noise      => :ventricular_noise
   :blanked    => :ventricular_blanked
+  :unsensed   => :ventricular_unsensed
 }
 
 // Lists what happened, in order.

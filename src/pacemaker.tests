@@ -221,3 +221,25 @@ test "leaving ddd ends a mode switch, even for ddi, and no other change does" {
   expect events_of_change_in_race(2401, ddi) == "VS MS_OFF SET"
   expect events_of_change_in_race(2401, Parameters { av_delay_ms: 100 }) == "VS SET"
 }
+
+fn in_mode(pacing_mode: Mode) -> Settings { Parameters { pacing_mode } }
+
+test "vvi is held off by the ventricle alone" {
+  expect strip(1600, atrial: [400], ventricular: [99, 200, 600], settings: in_mode(:vvi))
+    == "99 VB, 200 VR, 400 AU, 600 VS, 1600 VP"
+}
+
+test "an unsensed signal is reported even in blanking, and before its millisecond's pace" {
+  expect strip(1000, atrial: [1, 850], ventricular: [1, 1000], settings: in_mode(:doo))
+    == "1 AU, 1 VU, 850 AU, 850 AP, 1000 VU, 1000 VP"
+}
+
+test "the old mode labels its last millisecond, and an unsensed signal opens no noise window" {
+  expect strip(
+    1030,
+    atrial: [1000, 1030],
+    ventricular: [1000],
+    settings: in_mode(:voo),
+    next_settings: nominal,
+  ) == "1000 AU, 1000 VU, 1000 VP, 1000 SET, 1030 AR"
+}

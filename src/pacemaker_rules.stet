@@ -19,6 +19,7 @@ spec fn is_judged_right(
   is_noise = is_in_window(channel.window_start_ms, at_ms, before.settings.noise_window_ms)
   match verdict {
     none => not has_signal
+    some(:unsensed) => has_signal
     some(:blanked) => has_signal and not is_heard
     some(:noise) => is_heard and is_noise
     some(:refractory) => is_heard and not is_noise and is_refractory
@@ -105,7 +106,7 @@ spec fn follows_mode_switch_rules(before: Pacemaker, tick: Tick, after: Pacemake
     some(:believed | :refractory) if is_fast => 1
     some(:believed) => -1
     some(:refractory) => if before.mode() is :ddd { 0 } else { -1 }
-    some(:noise | :blanked) | none => none
+    some(:noise | :blanked | :unsensed) | none => none
   }
 
   watch.score == min(max(was.score + (points else 0), 0), 8)
@@ -123,10 +124,12 @@ pub spec fn Tick.labels_due(self) -> [Label] {
     + label_if(@atrial_signal == :refractory, :atrial_refractory)
     + label_if(@atrial_signal == :noise, :atrial_noise)
     + label_if(@atrial_signal == :blanked, :atrial_blanked)
+    + label_if(@atrial_signal == :unsensed, :atrial_unsensed)
     + label_if(@ventricular_signal == :believed, :ventricular_sense)
     + label_if(@ventricular_signal == :refractory, :ventricular_refractory)
     + label_if(@ventricular_signal == :noise, :ventricular_noise)
     + label_if(@ventricular_signal == :blanked, :ventricular_blanked)
+    + label_if(@ventricular_signal == :unsensed, :ventricular_unsensed)
     + label_if(@paces.atrium, :atrial_pace)
     + label_if(@paces.ventricle, :ventricular_pace)
     + label_if(@starts_mode_switch, :mode_switch_on)

@@ -11,8 +11,14 @@ pub type Blanking = Int where 10 <= it <= 200
 pub type Refractory = Int where 100 <= it <= 500
 pub type NoiseWindow = Int where 10 <= it <= 100
 
-// The usual pacing codes. The ventricle follows the atrium in DDD, and doesn't in DDI.
-pub type Mode = ddd | ddi
+// The usual pacing codes. Only in DDD does the ventricle follow an atrial beat that was sensed.
+pub table Mode | paces_atrium: Bool | senses_atrium: Bool | senses_ventricle: Bool {
+  ddd          | true               | true                | true
+  ddi          | true               | true                | true
+  doo          | true               | false               | false
+  vvi          | false              | false               | true
+  voo          | false              | false               | false
+}
 
 // Each of these is in its own range, but together they may make no sense.
 pub data Parameters {
