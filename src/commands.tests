@@ -30,8 +30,10 @@ data Auditor {
   permanent: Parameters = Parameters {},
   temporary: (ConsoleNumber, Parameters)? = none,
   active: Parameters = Parameters {},
+  previous: Parameters = Parameters {},  // what was active in the cycle before
   last_atrial_ms: Int = 0,
   last_ventricular_ms: Int = 0,
+  cycle_start_ms: Int = 0,
   atrium_deaf_until_ms: Int = 30,
   ventricle_deaf_until_ms: Int = 100,
   setting_changes: Int = 0,
@@ -59,7 +61,7 @@ fn Auditor.wanted(self) -> Parameters {
 fn Auditor.check(edit self, event: Event) {
   at = event.at_ms
   code = event.label.code
-  expect (at - @last_ventricular_ms) * @active.lower_rate_bpm <= 60_000
+  expect (at - @cycle_start_ms) * @active.lower_rate_bpm <= 60_000
   if code == "AP" {
     expect paces(@active, 'a')
     expect (at - @last_atrial_ms) * @active.upper_rate_bpm >= 60_000
@@ -72,10 +74,15 @@ fn Auditor.check(edit self, event: Event) {
 
   if code is "AS" | "AR" | "AN" | "AB" { expect (code == "AB") == (at < @atrium_deaf_until_ms) }
   if code is "VS" | "VR" | "VN" | "VB" { expect (code == "VB") == (at < @ventricle_deaf_until_ms) }
-  if code is "AS" | "AR" | "AN" | "AB" | "AU" { expect (code != "AU") == senses(@active, 'a') }
-  if code is "VS" | "VR" | "VN" | "VB" | "VU" { expect (code != "VU") == senses(@active, 'v') }
-  if code == "SET" { expect at == @last_ventricular_ms }
+  if code == "SET" { expect at == @cycle_start_ms }
 
+  // A ventricular signal can follow the `AS` that ended a cycle, in the same millisecond.
+  labeling = if at == @cycle_start_ms { @previous } else { @active }
+  if code is "AS" | "AR" | "AN" | "AB" | "AU" { expect (code != "AU") == senses(labeling, 'a') }
+  if code is "VS" | "VR" | "VN" | "VB" | "VU" { expect (code != "VU") == senses(labeling, 'v') }
+
+  cycle_enders = if paces(@active, 'v') { ["VP", "VS"] } else { ["AP", "AS"] }
+  if cycle_enders.has(code) { @end_cycle(at) }
   if code is "AP" | "AS" {
     @last_atrial_ms = at
     @deafen(
@@ -85,12 +92,23 @@ fn Auditor.check(edit self, event: Event) {
   }
 
   if code is "VP" | "VS" {
-    wanted = @wanted()
-    if wanted != @active { @setting_changes += 1 }
-    @active = wanted
     @last_ventricular_ms = at
     @deafen(at + @active.far_field_blanking_ms, at + @active.ventricular_blanking_ms)
   }
+}
+
+fn Auditor.end_cycle(edit self, at: Int) {
+  wanted = @wanted()
+  if wanted != @active { @setting_changes += 1 }
+  if wanted.pacing_mode != @active.pacing_mode {
+    @last_atrial_ms = at
+    @last_ventricular_ms = at
+    @deafen(at + wanted.far_field_blanking_ms, at + wanted.ventricular_blanking_ms)
+    if not paces(wanted, 'v') { @deafen(at + wanted.atrial_blanking_ms, 0) }
+  }
+
+  @previous = replace(edit @active, wanted)
+  @cycle_start_ms = at
 }
 
 fn Auditor.deafen(edit self, atrium_until_ms: Int, ventricle_until_ms: Int) {
@@ -169,7 +187,7 @@ fn audit(steps: [(ConsoleNumber, Action, Span)]) -> Bench {
     expect events.map(event => "{event.at_ms} {event.label.code}")
       == twin.advance(duration_ms, auditor.wanted())
 
-    expect (bench.now_ms() - auditor.last_ventricular_ms) * auditor.active.lower_rate_bpm < 60_000
+    expect (bench.now_ms() - auditor.cycle_start_ms) * auditor.active.lower_rate_bpm < 60_000
     expect status_of(bench).active == auditor.active
     expect status_of(bench).mode.name == twin.pacemaker.mode_code()
     expect bench.count(:settings_changed) == auditor.setting_changes

@@ -737,3 +737,28 @@ test "an unknown mode is refused, and so is a contradiction in settings that a m
     expect ask("a", `{"type":"status"}`).contains(`"mode":"ddd","active":{"pacing_mode":"ddd",`)
   })
 }
+
+test "aai times the atrium from its own beats" {
+  with_subscriber(() => {
+    extra_beat = `{"type":"extra_beat","chamber":"atrium"}`
+    tell("a", `{"type":"set_heart","sinus_interval_ms":1500}`)
+    tell("a", program_mode("aai"))
+    expect events_over(2199) == "850 AP, 990 VS, 990 SET, 1990 AP, 2130 VU"
+    tell("a", extra_beat)
+    expect events_over(400) == "2200 AR"
+    tell("a", extra_beat)
+    expect events_over(1200) == "2600 AS, 2740 VU, 3600 AP, 3740 VU"
+  })
+}
+
+test "temporary aoo reverts at an atrial beat, though the ventricle never beats" {
+  with_subscriber(() => {
+    tell("a", block)
+    tell("b", `{"type":"temporary","pacing_mode":"aoo"}`)
+    expect events_over(2000) == "800 AS, 950 VP, 950 SET, 1600 AU, 1950 AP"
+    close("b")
+    wait(10ms)
+    expect events_over(2000) == "2750 AU, 2950 AP, 2950 SET, 3750 AS, 3900 VP"
+    expect status().mode == :ddd
+  })
+}

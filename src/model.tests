@@ -55,6 +55,37 @@ pub fn Model.step(edit self, signals: Pulses, wanted: Parameters) -> List<Text> 
   @since_scored += 1
   @av_delay_left = @av_delay_left.map(left => left - 1)
 
+  if paces(@active, 'v') {
+    @step_ventricular(signals, wanted)
+  } else {
+    @step_atrial(signals, wanted)
+  }
+}
+
+fn Model.step_atrial(edit self, signals: Pulses, wanted: Parameters) -> List<Text> {
+  var codes = List<Text>()
+  if signals.atrium and senses(@active, 'a') {
+    codes.push("A" + @atrium.sense(@atrium.since_beat < @active.atrial_refractory_ms, @active))
+  } else if signals.atrium {
+    codes.push("AU")
+  }
+
+  if signals.ventricle { codes.push("VU") }
+  if not codes.has("AS") and @is_wait_up(@atrium.since_beat) {
+    codes.push("AP")
+    @ventricle.blank(wanted.crosstalk_blanking_ms, wanted)
+  }
+
+  if codes.has("AS") or codes.has("AP") {
+    @atrium.since_beat = 0
+    @atrium.blank(wanted.atrial_blanking_ms, wanted)
+    @take_up(wanted, edit codes)
+  }
+
+  codes
+}
+
+fn Model.step_ventricular(edit self, signals: Pulses, wanted: Parameters) -> List<Text> {
   was_switched = @is_switched
   cycle_ms = @ventricle.since_beat
   var codes = List<Text>()
@@ -81,11 +112,8 @@ pub fn Model.step(edit self, signals: Pulses, wanted: Parameters) -> List<Text> 
   }
 
   if codes.has("VS") or codes.has("VP") {
-    is_new_mode = wanted.pacing_mode != @active.pacing_mode
-    if is_new_mode and @is_switched { codes.push("MS_OFF") }
-    if wanted != @active { codes.push("SET") }
-    if is_new_mode { @start_afresh() }
-    @beat_ventricle(wanted)
+    @take_up(wanted, edit codes)
+    @beat_ventricle()
   }
 
   codes
@@ -129,7 +157,17 @@ fn Model.add_to_score(edit self, points: Int) {
   if @score is 0 | 8 { @is_switched = @score == 8 }
 }
 
+fn Model.take_up(edit self, wanted: Parameters, edit codes: List<Text>) {
+  is_new_mode = wanted.pacing_mode != @active.pacing_mode
+  if is_new_mode and @is_switched { codes.push("MS_OFF") }
+  if wanted != @active { codes.push("SET") }
+  @active = wanted
+  if is_new_mode { @start_afresh() }
+}
+
 fn Model.start_afresh(edit self) {
+  if not paces(@active, 'v') { @beat_atrium() }
+  @beat_ventricle()
   @atrium.since_beat = 0
   @since_scored = 0
   @score = 0
@@ -142,11 +180,10 @@ fn Model.beat_atrium(edit self) {
   @atrium.blank(@active.atrial_blanking_ms, @active)
 }
 
-fn Model.beat_ventricle(edit self, wanted: Parameters) {
-  @active = wanted
+fn Model.beat_ventricle(edit self) {
   @has_atrium_beaten = false
   @av_delay_left = none
   @ventricle.since_beat = 0
-  @ventricle.blank(wanted.ventricular_blanking_ms, wanted)
-  @atrium.blank(wanted.far_field_blanking_ms, wanted)
+  @ventricle.blank(@active.ventricular_blanking_ms, @active)
+  @atrium.blank(@active.far_field_blanking_ms, @active)
 }

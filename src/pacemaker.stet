@@ -1,7 +1,8 @@
 // The pacemaker's timers, run a millisecond at a time.
 //
-// A cycle runs from one ventricular beat to the next, and has at most one atrial beat. Each timer
-// is worked out from the time of a beat and the cycle's settings.
+// A cycle runs from one ventricular beat to the next, and has at most one atrial beat. In the
+// atrial modes it runs from one atrial beat to the next. Each timer is worked out from the time of
+// a beat and the cycle's settings.
 part pacemaker_rules
 
 import ./channel { Channel, Verdict }
@@ -24,7 +25,7 @@ pub type Pacemaker {
 }
   claim if @atrial_rate.is_racing { @phase is not :tracking }
   claim @atrium.last_beat_ms <= @now_ms and @ventricle.last_beat_ms <= @now_ms
-  claim (@phase is :awaiting_atrium) == (@atrium.last_beat_ms <= @ventricle.last_beat_ms)
+  claim (@phase is :awaiting_atrium) == (@atrium.last_beat_ms <= @cycle_start_ms())
 
 // What the pacemaker did in one millisecond.
 pub data Tick {
@@ -67,7 +68,11 @@ pub fn Pacemaker.mode(self) -> Mode {
   if @atrial_rate.is_racing { :ddi } else { @settings.pacing_mode }
 }
 
-// Runs the next millisecond. If it has a ventricular beat, the next cycle uses `next_settings`.
+pub fn Pacemaker.cycle_start_ms(self) -> Int {
+  if @settings.pacing_mode.is_atrial() { @atrium.last_beat_ms } else { @ventricle.last_beat_ms }
+}
+
+// Runs the next millisecond. If that ends the cycle, the next one uses `next_settings`.
 // Signals come before paces, so a beat that arrives just as its pace is due still prevents it.
 pub fn Pacemaker.step(edit self, signals: Pulses, next_settings: Settings) -> Tick {
   // The times that the other claims measure from are those of the beats that were reported.
@@ -145,23 +150,32 @@ pub fn Pacemaker.step(edit self, signals: Pulses, next_settings: Settings) -> Ti
   claim result.has_new_settings == (@settings != old @settings)
 
   @now_ms += 1
+  mode = @settings.pacing_mode
   was_switched = @atrial_rate.is_racing
+
+  // A beat that ends the cycle starts its blanking by the new settings.
+  atrial_beat_settings = if mode.is_atrial() { next_settings } else { @settings }
   var tick = Tick {}
-  if signals.atrium { tick.atrial_signal = @hear_atrium() }
+  if signals.atrium { tick.atrial_signal = @hear_atrium(atrial_beat_settings) }
   if signals.ventricle { tick.ventricular_signal = @hear_ventricle() }
 
   if tick.ventricular_signal != :believed {
-    tick.paces.atrium = @settings.pacing_mode.paces_atrium
-      and @phase is :awaiting_atrium
-      and @now_ms >= @atrial_pace_due_ms()
-    if tick.paces.atrium { @pace_atrium() }
-    tick.paces.ventricle = @now_ms >= @ventricular_pace_due_ms()
+    tick.paces.atrium =
+      mode.paces_atrium and @phase is :awaiting_atrium and @now_ms >= @atrial_pace_due_ms()
+    if tick.paces.atrium { @pace_atrium(atrial_beat_settings) }
+    tick.paces.ventricle = mode.paces_ventricle and @now_ms >= @ventricular_pace_due_ms()
   }
 
   tick.starts_mode_switch = @atrial_rate.is_racing and not was_switched
-  if tick.ventricular_signal == :believed or tick.paces.ventricle {
+  is_cycle_over = if mode.is_atrial() {
+    tick.atrial_signal == :believed or tick.paces.atrium
+  } else {
+    tick.ventricular_signal == :believed or tick.paces.ventricle
+  }
+
+  if is_cycle_over {
     tick.has_new_settings = next_settings != @settings
-    if next_settings.pacing_mode == @settings.pacing_mode {
+    if next_settings.pacing_mode == mode {
       @begin_cycle(next_settings)
     } else {
       @begin_mode(next_settings)
@@ -197,8 +211,10 @@ pub fn ignores_blanked_signals(start: Pacemaker, signals: Pulses, next_settings:
 }
 
 // The atrium is paced one AV delay before the ventricle would be. But if the last cycle ended soon
-// after its atrial beat, that could break the upper rate, so the pace may have to wait.
+// after its atrial beat, that could break the upper rate, so the pace may have to wait. An atrial
+// mode just waits for the lower rate.
 fn Pacemaker.atrial_pace_due_ms(self) -> Int {
+  if @settings.pacing_mode.is_atrial() { return @cycle_start_ms() + @settings.lower_interval_ms() }
   max(
     @ventricle.last_beat_ms + @settings.lower_interval_ms() - @settings.av_delay_ms,
     @atrium.last_beat_ms + @settings.upper_interval_ms(),
@@ -215,16 +231,16 @@ fn Pacemaker.ventricular_pace_due_ms(self) -> Int {
   }
 }
 
-fn Pacemaker.hear_atrium(edit self) -> Verdict {
+fn Pacemaker.hear_atrium(edit self, beat_settings: Settings) -> Verdict {
   proved require @ventricle.last_beat_ms < @now_ms
 
   if not @settings.pacing_mode.senses_atrium { return :unsensed }
-  is_refractory = @phase is not :awaiting_atrium
-    or @now_ms < @ventricle.last_beat_ms + @settings.atrial_refractory_ms
+  is_refractory =
+    @phase is not :awaiting_atrium or @now_ms < @cycle_start_ms() + @settings.atrial_refractory_ms
   verdict = @atrium.hear(@now_ms, is_refractory, @settings.noise_window_ms)
   if verdict is :believed {
-    @atrium.record_beat(@now_ms, @settings.atrial_blanking_ms, @settings.noise_window_ms)
-    @phase = :tracking
+    @atrium.record_beat(@now_ms, beat_settings.atrial_blanking_ms, beat_settings.noise_window_ms)
+    if @settings.pacing_mode.paces_ventricle { @phase = :tracking }
   }
 
   // Most of a racing atrium's beats are refractory, so those have to count too.
@@ -242,29 +258,38 @@ fn Pacemaker.hear_ventricle(edit self) -> Verdict {
   @ventricle.hear(@now_ms, is_refractory, @settings.noise_window_ms)
 }
 
-fn Pacemaker.pace_atrium(edit self) {
+fn Pacemaker.pace_atrium(edit self, beat_settings: Settings) {
   proved require @ventricle.last_beat_ms < @now_ms
 
-  @atrium.record_beat(@now_ms, @settings.atrial_blanking_ms, @settings.noise_window_ms)
-  @ventricle.blank(@now_ms, @settings.crosstalk_blanking_ms, @settings.noise_window_ms)
+  @atrium.record_beat(@now_ms, beat_settings.atrial_blanking_ms, beat_settings.noise_window_ms)
+  @ventricle.blank(@now_ms, beat_settings.crosstalk_blanking_ms, beat_settings.noise_window_ms)
   if @settings.pacing_mode is :ddd { @atrial_rate.count_pace(@now_ms) }
-  @phase = :at_lower_rate
+  if @settings.pacing_mode.paces_ventricle { @phase = :at_lower_rate }
 }
 
-// Starts the timers that follow a ventricular beat. Nothing else changes the settings.
+// Starts the next cycle of the same mode. In an atrial mode, the beat has started its own timers.
 fn Pacemaker.begin_cycle(edit self, settings: Settings) {
+  proved require settings.pacing_mode == @settings.pacing_mode
+
   @settings = settings
+  if settings.pacing_mode.is_atrial() { return }
   @ventricle.record_beat(@now_ms, settings.ventricular_blanking_ms, settings.noise_window_ms)
   @atrium.blank(@now_ms, settings.far_field_blanking_ms, settings.noise_window_ms)
   @phase = :awaiting_atrium
 }
 
 // Starts as if both chambers had just beaten, so no pace can come too soon after a beat that the
-// old mode didn't time. The atrium gets only the ventricle's far-field blanking.
+// old mode didn't time. Only an atrial mode starts the blanking of the atrium's own beat.
 fn Pacemaker.begin_mode(edit self, settings: Settings) {
-  @begin_cycle(settings)
+  @settings = settings
+  @ventricle.record_beat(@now_ms, settings.ventricular_blanking_ms, settings.noise_window_ms)
   @atrium.record_beat(@now_ms, settings.far_field_blanking_ms, settings.noise_window_ms)
+  if settings.pacing_mode.is_atrial() {
+    @atrium.blank(@now_ms, settings.atrial_blanking_ms, settings.noise_window_ms)
+  }
+
   @atrial_rate = RateWatch(@now_ms)
+  @phase = :awaiting_atrium
 }
 
 table atrial_label(verdict: Verdict) -> Label {

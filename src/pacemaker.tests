@@ -88,12 +88,14 @@ test "steady noise passes for one beat at most, and then pacing goes on through 
   gap: u8,
 ) {
   period_ms = 1 + Int(gap) % (settings.noise_window_ms - 1)
+  is_atrial = settings.pacing_mode is :aai | :aoo
   var pacemaker = Pacemaker(settings), false_beats = 0, paces = 0
   for at in 1..=(start_ms + 11 * settings.lower_interval_ms()) {
     is_noisy = at >= start_ms and at % period_ms == 0
-    tick = pacemaker.step(Pulses { ventricle: is_noisy }, settings)
-    if tick.ventricular_signal == :believed { false_beats += 1 }
-    if tick.paces.ventricle { paces += 1 }
+    signals = Pulses { atrium: is_noisy and is_atrial, ventricle: is_noisy and not is_atrial }
+    tick = pacemaker.step(signals, settings)
+    if tick.atrial_signal == :believed or tick.ventricular_signal == :believed { false_beats += 1 }
+    if (if is_atrial { tick.paces.atrium } else { tick.paces.ventricle }) { paces += 1 }
   }
 
   expect false_beats <= 1 and paces >= 10
@@ -242,4 +244,40 @@ test "the old mode labels its last millisecond, and an unsensed signal opens no 
     settings: in_mode(:voo),
     next_settings: nominal,
   ) == "1000 AU, 1000 VU, 1000 VP, 1000 SET, 1030 AR"
+}
+
+test "aai's blanking, noise window and refractory period run from each atrial beat" {
+  aai = in_mode(:aai)
+  expect strip(1300, atrial: [1049, 1050, 1099, 1250], settings: aai)
+    == "1000 AP, 1049 AB, 1050 AR, 1099 AN, 1250 AS"
+  expect strip(1300, atrial: [300, 349, 399, 549], ventricular: [440], settings: aai)
+    == "300 AS, 349 AB, 399 AN, 440 VU, 549 AR, 1300 AP"
+  expect strip(2000, atrial: [1000], settings: aai) == "1000 AS, 2000 AP"
+}
+
+test "an atrial mode takes up changes at its atrial beat, whose blanking goes by them" {
+  settings = Parameters { pacing_mode: :aai, atrial_blanking_ms: each(10, 200) }
+  next_settings = Parameters { pacing_mode: :aai, atrial_blanking_ms: 80, lower_rate_bpm: 100 }
+  expect strip(900, atrial: [300, 379, 380], settings: settings, next_settings: next_settings)
+    == "300 AS, 300 SET, 379 AB, 380 AN, 900 AP"
+  expect strip(1600, atrial: [1079, 1080], settings: settings, next_settings: next_settings)
+    == "1000 AP, 1000 SET, 1079 AB, 1080 AR, 1600 AP"
+}
+
+test "a new atrial mode starts with the blanking of both chambers' beats" {
+  (atrial_blanking_ms, far_field_blanking_ms) = each((80, 30), (30, 80))
+  next_settings = Parameters { pacing_mode: :aai, atrial_blanking_ms, far_field_blanking_ms }
+  expect strip(2000, atrial: [1079, 1080], next_settings: next_settings)
+    == "850 AP, 1000 VP, 1000 SET, 1079 AB, 1080 AR, 2000 AP"
+}
+
+test "the pace that ends aoo blanks both chambers for the next mode" {
+  next_settings = Parameters { crosstalk_blanking_ms: 120 }
+  expect strip(
+    1200,
+    atrial: [1049, 1050],
+    ventricular: [1119, 1120],
+    settings: in_mode(:aoo),
+    next_settings: next_settings,
+  ) == "1000 AP, 1000 SET, 1049 AB, 1050 AR, 1119 VB, 1120 VR"
 }

@@ -57,7 +57,7 @@ pub data Status {
   at_ms: Int,
   mode: Mode,
   active: Parameters,
-  pending: Bool,  // Other settings are waiting for the next ventricular beat.
+  pending: Bool,  // Other settings are waiting for the cycle to end.
   permanent: Parameters,
   temporary: Parameters?,
   heart: Rhythm,

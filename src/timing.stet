@@ -12,13 +12,19 @@ pub type Refractory = Int where 100 <= it <= 500
 pub type NoiseWindow = Int where 10 <= it <= 100
 
 // The usual pacing codes. Only in DDD does the ventricle follow an atrial beat that was sensed.
-pub table Mode | paces_atrium: Bool | senses_atrium: Bool | senses_ventricle: Bool {
-  ddd          | true               | true                | true
-  ddi          | true               | true                | true
-  doo          | true               | false               | false
-  vvi          | false              | false               | true
-  voo          | false              | false               | false
+pub table Mode | paces_atrium: Bool | paces_ventricle: Bool | senses_atrium: Bool
+    | senses_ventricle: Bool {
+  ddd | true  | true  | true  | true
+  ddi | true  | true  | true  | true
+  doo | true  | true  | false | false
+  vvi | false | true  | false | true
+  voo | false | true  | false | false
+  aai | true  | false | true  | false
+  aoo | true  | false | false | false
 }
+
+// Whether a cycle runs between atrial beats, and not between ventricular ones.
+pub fn Mode.is_atrial(self) -> Bool { not @paces_ventricle }
 
 // Each of these is in its own range, but together they may make no sense.
 pub data Parameters {
@@ -31,7 +37,7 @@ pub data Parameters {
   far_field_blanking_ms: Blanking = 30,        // in the atrium, after a ventricular beat
   ventricular_blanking_ms: Blanking = 100,     // in the ventricle, after a ventricular beat
   crosstalk_blanking_ms: Blanking = 30,        // in the ventricle, after an atrial pace
-  atrial_refractory_ms: Refractory = 250,      // after a ventricular beat (PVARP)
+  atrial_refractory_ms: Refractory = 250,      // after the beat that begins a cycle
   ventricular_refractory_ms: Refractory = 250,
   noise_window_ms: NoiseWindow = 50,  // A signal this soon after another is noise.
 }
