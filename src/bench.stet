@@ -61,10 +61,10 @@ pub type Bench {
   // Time passes in no other way.
   claim every pub method except [run_until, catch_up] { @steps == old @steps }
 
-  // The ventricle is never overdue.
+  // No cycle outlasts the lower rate's interval.
   claim not is_slower_than(
     @pacemaker.settings.lower_rate_bpm,
-    @pacemaker.now_ms + 1 - @pacemaker.ventricle.last_beat_ms,
+    @pacemaker.now_ms + 1 - @pacemaker.cycle_began_ms(),
   )
 
   // The events are just what it did, in order, and at the times when it did it.
@@ -84,13 +84,13 @@ pub spec fn Bench.has_run_on_from(self, earlier: Bench) -> Bool {
   }
 }
 
-// The wanted settings are active if the ventricle has beaten since, and otherwise the old ones are.
+// The wanted settings are active if a cycle has begun since, and otherwise the old ones are.
 spec fn Bench.has_taken_up_settings_since(self, earlier: Bench) -> Bool {
-  if @pacemaker.ventricle.last_beat_ms > earlier.pacemaker.now_ms {
+  if @pacemaker.cycle_began_ms() > earlier.pacemaker.now_ms {
     @pacemaker.settings == earlier.programs.wanted()
   } else {
     @pacemaker.settings == earlier.pacemaker.settings
-      and @pacemaker.ventricle.last_beat_ms == earlier.pacemaker.ventricle.last_beat_ms
+      and @pacemaker.cycle_began_ms() == earlier.pacemaker.cycle_began_ms()
   }
 }
 
@@ -125,7 +125,7 @@ pub fn Bench.run_until(edit self, end_ms: Int) {
   claim @now_ms() == max((old self).now_ms(), end_ms)
   claim @has_run_on_from(old self) and @programs == old @programs
 
-  // The wanted settings take effect at the first ventricular beat, which is within two seconds.
+  // The wanted settings take effect when the cycle ends, which is within two seconds.
   claim @has_taken_up_settings_since(old self)
   claim if end_ms >= (old self).now_ms() + 2000 { @pacemaker.settings == @programs.wanted() }
 

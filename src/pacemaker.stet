@@ -23,7 +23,8 @@ pub type Pacemaker {
   atrial_rate: RateWatch = RateWatch(0),
   phase: Phase = :awaiting_atrium,
 }
-  claim if @atrial_rate.is_racing { @phase is not :tracking }
+  claim if @phase is :tracking { @mode() is :ddd }
+  claim if @settings.pacing_mode is not :ddd { @atrial_rate.score == 0 }
   claim @atrium.last_beat_ms <= @now_ms and @ventricle.last_beat_ms <= @now_ms
   claim (@phase is :awaiting_atrium) == (@atrium.last_beat_ms <= @cycle_start_ms())
 
@@ -43,18 +44,14 @@ spec fn Tick.has_ventricular_beat(self) -> Bool {
   @paces.ventricle or @ventricular_signal == :believed
 }
 
-spec fn extended(channel: Channel, applies: Bool, until_ms: Int) -> Int {
-  if applies { max(channel.blanked_until_ms, until_ms) } else { channel.blanked_until_ms }
-}
-
 // A new pacemaker acts as if both chambers had beaten at 0 ms.
 pub fn Pacemaker.new(settings: Settings) -> Pacemaker {
   claim result.now_ms == 0 and result.settings == settings
   claim result.atrium.last_beat_ms == 0 and result.ventricle.last_beat_ms == 0
-  claim result.atrium.blanked_until_ms == settings.far_field_blanking_ms
+  claim result.atrium.blanked_until_ms == first_atrial_blanking_ms(settings)
   claim result.ventricle.blanked_until_ms == settings.ventricular_blanking_ms
   claim result.atrium.window_start_ms is none and result.ventricle.window_start_ms is none
-  claim result.mode() is :ddd
+  claim result.mode() == settings.pacing_mode
     and result.atrial_rate.score == 0
     and result.atrial_rate.last_beat_ms == 0
 
@@ -68,19 +65,33 @@ pub fn Pacemaker.mode(self) -> Mode {
   if @atrial_rate.is_racing { :ddi } else { @settings.pacing_mode }
 }
 
-pub fn Pacemaker.cycle_start_ms(self) -> Int {
+fn Pacemaker.cycle_start_ms(self) -> Int {
   if @settings.pacing_mode.is_atrial() { @atrium.last_beat_ms } else { @ventricle.last_beat_ms }
 }
 
 // Runs the next millisecond. If that ends the cycle, the next one uses `next_settings`.
 // Signals come before paces, so a beat that arrives just as its pace is due still prevents it.
 pub fn Pacemaker.step(edit self, signals: Pulses, next_settings: Settings) -> Tick {
-  // The times that the other claims measure from are those of the beats that were reported.
+  // The times that the other claims measure from are those of the beats that were reported, or of a
+  // new mode's start.
   claim @now_ms == old @now_ms + 1
   claim @atrium.last_beat_ms
-    == if result.has_atrial_beat() { @now_ms } else { old @atrium.last_beat_ms }
+    == if result.has_atrial_beat() or is_new_mode(old self, self) {
+      @now_ms
+    } else {
+      old @atrium.last_beat_ms
+    }
+
   claim @ventricle.last_beat_ms
-    == if result.has_ventricular_beat() { @now_ms } else { old @ventricle.last_beat_ms }
+    == if result.has_ventricular_beat() or is_new_mode(old self, self) {
+      @now_ms
+    } else {
+      old @ventricle.last_beat_ms
+    }
+
+  // No chamber is paced that the mode doesn't pace.
+  claim if old @settings.pacing_mode is :vvi | :voo { not result.paces.atrium }
+  claim if old @settings.pacing_mode is :aai | :aoo { not result.paces.ventricle }
 
   // Neither chamber is paced faster than the upper rate.
   claim if result.paces.atrium {
@@ -95,33 +106,25 @@ pub fn Pacemaker.step(edit self, signals: Pulses, next_settings: Settings) -> Ti
   claim not (result.paces.atrium and result.atrial_signal == :believed)
   claim not (result.paces.ventricle and result.ventricular_signal == :believed)
 
-  // The ventricle is only left to wait if a beat in the next millisecond would still be in time.
-  claim not is_slower_than(@settings.lower_rate_bpm, @now_ms + 1 - @ventricle.last_beat_ms)
+  // A cycle only goes on if a beat in the next millisecond would still be in time.
+  claim not is_slower_than(@settings.lower_rate_bpm, @now_ms + 1 - @cycle_began_ms())
 
-  // While the atrium races, the ventricle isn't paced until it can wait no longer.
-  claim if result.paces.ventricle and @mode() is :ddi {
+  // While the atrium races, and in every mode but DDD, the ventricle isn't paced until it can wait
+  // no longer.
+  claim if result.paces.ventricle and ((old self).mode() is not :ddd or result.starts_mode_switch) {
     is_slower_than(old @settings.lower_rate_bpm, @now_ms + 1 - old @ventricle.last_beat_ms)
   }
 
-  // A signal is reported as blanked just when sensing is off.
+  // A sensed chamber's signal is reported as blanked just when sensing is off.
   claim (result.atrial_signal == :blanked)
-    == (signals.atrium and @now_ms < old @atrium.blanked_until_ms)
+    == (signals.atrium and (old self).senses_atrium() and @now_ms < old @atrium.blanked_until_ms)
   claim (result.ventricular_signal == :blanked)
-    == (signals.ventricle and @now_ms < old @ventricle.blanked_until_ms)
+    == (signals.ventricle
+      and (old self).senses_ventricle()
+      and @now_ms < old @ventricle.blanked_until_ms)
 
-  // Beats switch sensing off for as long as is programmed, and nothing else does.
-  claim @atrium.blanked_until_ms == max(
-    extended(old @atrium, result.has_atrial_beat(), @now_ms + old @settings.atrial_blanking_ms),
-    extended(old @atrium, result.has_ventricular_beat(), @now_ms + @settings.far_field_blanking_ms),
-  )
-  claim @ventricle.blanked_until_ms == max(
-    extended(old @ventricle, result.paces.atrium, @now_ms + old @settings.crosstalk_blanking_ms),
-    extended(
-      old @ventricle,
-      result.has_ventricular_beat(),
-      @now_ms + @settings.ventricular_blanking_ms,
-    ),
-  )
+  // Beats and new modes switch sensing off for as long as is programmed, and nothing else does.
+  claim follows_blanking_rules(old self, result, self)
 
   // Each signal is judged by the rules of sensing, and nothing is reported without a signal.
   claim follows_sensing_rules(old self, signals, result)
@@ -130,26 +133,40 @@ pub fn Pacemaker.step(edit self, signals: Pulses, next_settings: Settings) -> Ti
   // Each chamber is paced just when it's due.
   claim follows_pacing_rules(old self, result, self)
 
-  // Whatever those rules say, the ventricle is never paced in a cycle that had no atrial beat.
-  claim if result.paces.ventricle { @atrium.last_beat_ms > old @ventricle.last_beat_ms }
+  // Whatever those rules say, a mode that paces both chambers never paces the ventricle in a cycle
+  // that had no atrial beat.
+  claim if result.paces.ventricle and old @settings.pacing_mode is :ddd | :ddi | :doo {
+    result.has_atrial_beat() or (old self).has_atrial_beat_in_cycle()
+  }
 
   // The mode switches just when the score says so, and each switch is reported.
   claim follows_mode_switch_rules(old self, result, self)
-  claim result.starts_mode_switch == ((old self).mode() is :ddd and @mode() is :ddi)
-  claim result.ends_mode_switch == ((old self).mode() is :ddi and @mode() is :ddd)
 
-  // Whatever those rules say, an atrium that's slow enough to be followed is never given up on, and
-  // nor is one that's only noisy.
+  // Whatever those rules say, the reports alternate, and no mode but DDD makes any.
+  claim Int(result.starts_mode_switch) - Int(result.ends_mode_switch)
+    == Int(@atrial_rate.is_racing) - Int(old @atrial_rate.is_racing)
+  claim if result.starts_mode_switch { (old self).mode() is :ddd }
+
+  // An atrium that's slow enough to be followed is never given up on, and nor is one that's only
+  // noisy.
   claim if result.starts_mode_switch {
     (result.atrial_signal == :believed or result.atrial_signal == :refractory)
       and is_faster_than(old @settings.upper_rate_bpm, @now_ms - old @atrial_rate.last_beat_ms)
   }
 
-  // The settings change as a whole, at a ventricular beat and at no other time.
-  claim @settings == if result.has_ventricular_beat() { next_settings } else { old @settings }
+  // The settings change as a whole, at the beat that ends a cycle and at no other time.
+  claim @settings == if ends_cycle(old self, result) { next_settings } else { old @settings }
   claim result.has_new_settings == (@settings != old @settings)
 
   @now_ms += 1
+
+  // The rules compare these waits with rates, and the code compares them with intervals.
+  spec cycle_ms = @now_ms - @cycle_began_ms()
+  proof timing.intervals_match_rates(@settings, cycle_ms)
+  proof timing.intervals_match_rates(@settings, cycle_ms + 1)
+  proof timing.intervals_match_rates(@settings, cycle_ms + @settings.av_delay_ms + 1)
+  proof timing.intervals_match_rates(@settings, @now_ms - @atrium.last_beat_ms)
+
   mode = @settings.pacing_mode
   was_switched = @atrial_rate.is_racing
 
@@ -210,6 +227,27 @@ pub fn ignores_blanked_signals(start: Pacemaker, signals: Pulses, next_settings:
   disturbed == quiet and disturbed_tick.paces == quiet_tick.paces
 }
 
+// Another such proof: whatever comes from a chamber that the mode doesn't sense, the pacemaker is
+// left the same, and the millisecond differs only in reporting those signals.
+pub fn ignores_unsensed_signals(
+  start: Pacemaker,
+  signals: Pulses,
+  next_settings: Settings,
+) -> Bool {
+  claim result
+
+  sensed = Pulses {
+    atrium: signals.atrium and start.settings.pacing_mode is :ddd | :ddi | :aai,
+    ventricle: signals.ventricle and start.settings.pacing_mode is :ddd | :ddi | :vvi,
+  }
+
+  var disturbed = copy start, quiet = copy start
+  var expected = quiet.step(sensed, next_settings)
+  if signals.atrium and not sensed.atrium { expected.atrial_signal = :unsensed }
+  if signals.ventricle and not sensed.ventricle { expected.ventricular_signal = :unsensed }
+  disturbed.step(signals, next_settings) == expected and disturbed == quiet
+}
+
 // The atrium is paced one AV delay before the ventricle would be. But if the last cycle ended soon
 // after its atrial beat, that could break the upper rate, so the pace may have to wait. An atrial
 // mode just waits for the lower rate.
@@ -240,7 +278,8 @@ fn Pacemaker.hear_atrium(edit self, beat_settings: Settings) -> Verdict {
   verdict = @atrium.hear(@now_ms, is_refractory, @settings.noise_window_ms)
   if verdict is :believed {
     @atrium.record_beat(@now_ms, beat_settings.atrial_blanking_ms, beat_settings.noise_window_ms)
-    if @settings.pacing_mode.paces_ventricle { @phase = :tracking }
+    if @settings.pacing_mode is :ddd { @phase = :tracking }
+    if @settings.pacing_mode is :ddi { @phase = :at_lower_rate }
   }
 
   // Most of a racing atrium's beats are refractory, so those have to count too.
@@ -248,7 +287,7 @@ fn Pacemaker.hear_atrium(edit self, beat_settings: Settings) -> Verdict {
     @atrial_rate.count_signal(@now_ms, is_refractory, @settings)
   }
 
-  if @phase is :tracking and @mode() is :ddi { @phase = :at_lower_rate }
+  if @phase is :tracking and @atrial_rate.is_racing { @phase = :at_lower_rate }
   verdict
 }
 

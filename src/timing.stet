@@ -79,6 +79,12 @@ pub spec fn is_slower_than(rate_bpm: Int, interval_ms: Int) -> Bool {
   interval_ms * rate_bpm > 60_000
 }
 
+// The code's rounded intervals agree with those comparisons.
+pub proof fn intervals_match_rates(settings: Parameters, wait_ms: Int) {
+  claim is_slower_than(settings.lower_rate_bpm, wait_ms) == (wait_ms > settings.lower_interval_ms())
+  claim is_faster_than(settings.upper_rate_bpm, wait_ms) == (wait_ms < settings.upper_interval_ms())
+}
+
 // README.md's list of contradictions. A wait fits in a rate's rounded-up interval if a wait that's
 // one millisecond shorter would be faster than that rate.
 pub spec fn Parameters.has(self, contradiction: Contradiction) -> Bool {
@@ -158,6 +164,12 @@ pub proof fn settings_are_workable(settings: Settings) {
     max(atrial_ms, ventricular_ms) + settings.av_delay_ms,
   )
   claim is_faster_than(settings.upper_rate_bpm, ventricular_ms - 1)
+
+  // In an atrial mode, all that an atrial beat starts is over before the atrium is next paced.
+  claim not is_slower_than(
+    settings.lower_rate_bpm,
+    max(settings.atrial_blanking_ms + settings.noise_window_ms, settings.atrial_refractory_ms),
+  )
 }
 
 // New values for some of the parameters.
