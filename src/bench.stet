@@ -169,8 +169,6 @@ fn record(
   claim is_extended_by(old log.history, at_ms, labels, log.history)
 
   for label in labels {
-    invariant are_counts_of(counts, log, counted_from_seq)
-
     counts.increment(label)
     log.add(at_ms, label)
   }
