@@ -762,3 +762,24 @@ test "temporary aoo reverts at an atrial beat, though the ventricle never beats"
     expect status().mode == :ddd
   })
 }
+
+test "any mode can be held over any other, and reverts to it within a cycle of a stopped heart" {
+  with_server(() => {
+    modes = ["ddd", "ddi", "doo", "vvi", "voo", "aai", "aoo"]
+    (permanent, held) = (each(modes), each(modes))
+    tell("a", `{"type":"pause","chamber":"both","duration_ms":60000}`)
+    tell("a", program_mode(permanent))
+    tell("a", advance_by(1000))
+
+    tell("a", "\{\"type\":\"temporary\",\"pacing_mode\":\"{held}\"}")
+    tell("a", `{"type":"temporary","pacing_mode":null}`)
+    tell("a", advance_by(1000))
+    expect status().mode.name == held and status().permanent.pacing_mode.name == permanent
+
+    tell("a", `{"type":"revert"}`)
+    tell("a", advance_by(999))
+    expect status().mode.name == held
+    tell("a", advance_by(1))
+    expect status().mode.name == permanent and not status().pending
+  })
+}
