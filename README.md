@@ -45,13 +45,13 @@ A frame is a two-byte, big-endian size, and then that many bytes, which hold one
 | Request | Fields | What it does |
 |-|-|-|
 | `ping` | | Nothing, but it keeps the connection alive. |
-| `status` | | Replies with `status`: the `mode` (`ddd` or `ddi`), the `active` and `permanent` settings, any `temporary` ones, whether a change is `pending`, and the `heart`. |
+| `status` | | Replies with `status`: the `mode` (the active `pacing_mode`, or `ddi` during a mode switch), the `active` and `permanent` settings, any `temporary` ones, whether a change is `pending`, and the `heart`. |
 | `counters` | | Replies with `counters`, whose `counts` has a number for each label. |
 | `clear_counters` | | Sets them to 0. |
 | `subscribe`, `unsubscribe` | | Starts or stops this console's events. |
-| `program` | any settings | Changes the permanent settings, from the next ventricular beat. |
+| `program` | any settings | Changes the permanent settings, from the beat that ends the cycle. |
 | `temporary` | any settings | The same, but only until this console sends `revert` or its connection ends. |
-| `revert` | | Goes back to the permanent settings, from the next ventricular beat. |
+| `revert` | | Goes back to the permanent settings, from the beat that ends the cycle. |
 | `advance` | `duration_ms` (1 to 60000) | Moves a manual clock. |
 | `set_heart` | `sinus_interval_ms` (100 or more, default 800), `av_conduction_ms` (default 140), `av_block` (default false) | Sets the heart's normal rhythm. A field that's left out goes back to its default. |
 | `pause` | `chamber`, `duration_ms` | Stops the chamber's own beats. |
@@ -83,14 +83,16 @@ happened before a reply arrive before it. If it falls more than 65,536 events be
 | `AR`, `VR` | Sensed in a refractory period, so not acted on. |
 | `AN`, `VN` | Taken for noise. |
 | `AB`, `VB` | Arrived in a blanking period. The bench reports it, but the pacemaker never hears it. |
-| `MS_ON`, `MS_OFF` | Mode switch: the ventricle stopped, or resumed, following the atrium. |
+| `AU`, `VU` | Arrived in a chamber that the mode doesn't sense, even in blanking. The pacemaker never hears it either. |
+| `MS_ON`, `MS_OFF` | Mode switch, in `ddd`: the ventricle stopped, or resumed, following the atrium. Leaving `ddd` ends a switch too. |
 | `SET` | Different settings took effect. |
 
 ### Settings
 
 | Name | Range | At start | Meaning |
 |-|-|-|-|
-| `lower_rate_bpm` | 30–175 | 60 | The pacemaker paces to keep the ventricle this fast. |
+| `pacing_mode` | [see below](#pacing-modes) | `ddd` | Which chambers are paced and sensed. |
+| `lower_rate_bpm` | 30–175 | 60 | The pacemaker paces to keep the ventricle this fast, or in `aai` and `aoo` the atrium. |
 | `upper_rate_bpm` | 50–210 | 120 | It never paces faster than this. |
 | `mode_switch_rate_bpm` | 100–300 | 175 | It stops following an atrium whose beats (`AS` and `AR`) stay faster than this. |
 | `av_delay_ms` | 30–350 | 150 | From an atrial beat to the ventricular pace. |
@@ -98,12 +100,12 @@ happened before a reply arrive before it. If it falls more than 65,536 events be
 | `far_field_blanking_ms` | 10–200 | 30 | and after a ventricular beat. |
 | `ventricular_blanking_ms` | 10–200 | 100 | Ventricular sensing is off after a ventricular beat, |
 | `crosstalk_blanking_ms` | 10–200 | 30 | and after an atrial pace. |
-| `atrial_refractory_ms` | 100–500 | 250 | The atrium is refractory from its beat until this long after the ventricle's. |
+| `atrial_refractory_ms` | 100–500 | 250 | The atrium is refractory from its beat until this long after the ventricle's, or in `aai` after its own. |
 | `ventricular_refractory_ms` | 100–500 | 250 | The ventricle is refractory for this long after its beat. |
 | `noise_window_ms` | 10–100 | 50 | A signal sooner than this after the last one heard is noise. |
 
-Settings are contradictory unless all of these hold, where a rate's interval is 60,000 ms divided by
-the rate, rounded down for the lower rate and up for the others:
+In every mode, settings are contradictory unless all of these hold, where a rate's interval is
+60,000 ms divided by the rate, rounded down for the lower rate and up for the others:
 
 - lower rate < upper rate < mode switch rate
 - AV delay + atrial refractory ≤ the upper rate's interval
@@ -114,37 +116,58 @@ the rate, rounded down for the lower rate and up for the others:
 - the longer of far-field and ventricular blanking + noise window + AV delay ≤ the lower rate's interval
 - ventricular blanking + noise window ≤ the upper rate's interval
 
+### Pacing modes
+
+| Mode | Paces | Senses | Timing |
+|-|-|-|-|
+| `ddd` | both | both | The ventricle follows the atrium, between the two rates. A racing atrium switches it to `ddi`. |
+| `ddi` | both | both | The ventricle is paced when the lower rate's wait is up, and the atrium one AV delay before. |
+| `doo` | both | neither | As `ddd` would be with no signals. |
+| `vvi` | ventricle | ventricle | Paced when the lower rate's wait is up. |
+| `voo` | ventricle | neither | The same. |
+| `aai` | atrium | atrium | The same, so a blocked heart gets no ventricular beats. |
+| `aoo` | atrium | neither | The same. |
+
+A cycle runs from one ventricular beat, paced or believed, to the next. In `aai` and `aoo` it runs
+between atrial beats. A new mode takes effect at the beat that ends the old mode's cycle, and starts
+as if both chambers had just beaten.
+
 [NOTES.md](NOTES.md) has the finer rules.
 
 ## What's proved, and what's tested
 
 ### Proved
 
-Of the pacemaker, for every millisecond, whatever its signals and settings (`src/pacemaker.stet`,
-`src/pacemaker_rules.stet`):
+Of the pacemaker, for every millisecond, whatever its signals, mode and settings
+(`src/pacemaker.stet`, `src/pacemaker_rules.stet`):
 
-- No pace comes sooner after its chamber's last beat, paced or believed, than the active upper rate
-  allows. No chamber is paced in the same millisecond as a beat that it believed.
-- The ventricle never goes longer without such a beat than the active lower rate allows. After a mode
-  switch, it's paced only when that wait is up.
+- No chamber is paced that the active mode doesn't pace. A signal in a chamber that it doesn't sense
+  is reported, and changes nothing else.
+- No pace comes sooner after its chamber's last beat, paced or believed, or after a new mode's start,
+  than the active upper rate allows. No chamber is paced in the same millisecond as a beat that it
+  believed.
+- No cycle outlasts the active lower rate's interval. After a mode switch, and in every mode but
+  `ddd`, the ventricle is paced only when that wait is up.
 - Blanking lasts just as long as is programmed. A blanked signal changes no pace, and leaves the
   pacemaker exactly as it would have been.
-- Each signal is believed, refractory, noise or blanked just as this page and NOTES.md say. Each pace
-  comes in just the millisecond that they give, and the mode switches just when their score says so.
-- The ventricle is never paced in a cycle that had no atrial beat. Only an `AS` or `AR` that's faster
-  than the upper rate can switch the mode to DDI.
-- The active settings change as a whole, at a ventricular beat and at no other time.
+- Each signal is believed, refractory, noise, blanked or unsensed just as this page and NOTES.md say.
+  Each pace comes in just the millisecond that they give, and the mode switches just when their score
+  says so. A new mode starts afresh as they say, and no other change does.
+- A mode that paces both chambers never paces the ventricle in a cycle that had no atrial beat. Only
+  an `AS` or `AR` in `ddd` that's faster than the upper rate can switch the mode to DDI.
+- The active settings change as a whole, at the beat that ends a cycle and at no other time.
 - Active settings have none of the contradictions above. The blanking and refractory periods that
-  they start at a ventricular beat are over by the time the chamber can next be paced, and so is a
-  noise window that follows that blanking.
+  they start at the beat that begins a cycle are over by the time a sensed chamber can next be paced,
+  and so is a noise window that follows that blanking.
 
 Of the bench, over its whole life (`src/bench.stet`, `src/bench_rates.stet`):
 
 - The pacemaker runs once for each millisecond. It's handed the temporary settings if there are any,
-  and otherwise the permanent ones. They're active from the next ventricular beat, which is within
-  two seconds of the bench's time.
+  and otherwise the permanent ones. They're active from the end of the cycle, which is within two
+  seconds of the bench's time.
 - The events are just what it did, in order, at the times when it did it. Among them, no pace follows
-  an earlier beat of its chamber faster than the upper rate that was active.
+  an earlier beat of its chamber faster than the upper rate that was active, even across a change of
+  mode.
 - Each counter is the number of such events since the last `clear_counters`.
 
 Of a request, once it has been parsed (`src/commands.stet`):
@@ -167,7 +190,7 @@ Of a connection (`src/session.stet`, `src/feed.stet`):
 ### Where the proofs stop
 
 - They begin with a parsed request, and end with the messages that are handed to the connection.
-  JSON, framing, the labels' spelling and the socket are only tested.
+  JSON, framing, the spelling of labels and modes, and the socket are only tested.
 - They don't follow the bench from one request to the next. That every connection works on the same
   one, and that each change to it is kept, and kept just once, is only tested.
 - They don't cover a call that panics. The release after a panic is only tested.
@@ -179,8 +202,9 @@ Of a connection (`src/session.stet`, `src/feed.stet`):
   only tested.
 
 The tests also compare every event of random sessions with those of a second pacemaker
-(`src/model.tests`), at settings from all over their ranges. The ranges themselves are checked at run
-time, as each request is read. So is that a subscriber never reads past the end of the log.
+(`src/model.tests`), in every mode and at settings from all over their ranges. The ranges themselves
+are checked at run time, as each request is read. So is that a subscriber never reads past the end of
+the log.
 
 `slow/silence.stet` checks the minute of silence on real sockets. It's too slow for
 `stet test --scripts`, and its first lines say how to run it.
