@@ -157,8 +157,8 @@ Of the pacemaker, for every millisecond, whatever its signals, mode and settings
   an `AS` or `AR` in `ddd` that's faster than the upper rate can switch the mode to DDI.
 - The active settings change as a whole, at the beat that ends a cycle and at no other time.
 - Active settings have none of the contradictions above. The blanking and refractory periods that
-  they start at the beat that begins a cycle are over by the time a sensed chamber can next be paced,
-  and so is a noise window that follows that blanking.
+  they start at a ventricular beat, or between two cycles of `aai`, are over by the time the chamber
+  can next be paced, and so is a noise window that follows that blanking.
 
 Of the bench, over its whole life (`src/bench.stet`, `src/bench_rates.stet`):
 
