@@ -2,13 +2,14 @@
 
 ## Open questions about the spec
 
-- **Which blanking does a new mode start with?** At 0 ms the pacemaker starts far-field and
-  ventricular blanking, but not `atrial_blanking_ms`, so we assume that a new mode does the same. In
-  `aai` and `aoo`, where a cycle begins with an atrial beat, it starts `atrial_blanking_ms` as well.
-  The alternatives are all three in every mode, or no far-field blanking in the atrial modes.
-- **What if the score reaches 8 in the very millisecond that `ddd` is left?** We assume that the mode
-  has switched, since signals come first. So the events are `MS_ON`, `MS_OFF` and `SET`. The
-  alternative is `SET` alone.
+- **What if a pace 110 ms after the `AP` would break the upper rate?** It can with a long AV delay and
+  rates that are close. Rule 1 outranks safety pacing, so we assume that the `VP` comes in the first
+  millisecond that the upper rate allows. With `lower_rate_bpm` 100 and `av_delay_ms` 250, that can be
+  150 ms after the `AP`. The alternative is to leave such a pace at its usual time.
+- **Does a `VS` still prevent the pace after a `VX`?** A signal can come once the window is over: just
+  110 ms after the `AP`, or while the upper rate holds the pace back. We assume that it's judged as
+  usual, so a `VS` ends the cycle with no `VP`. So two stray pulses, 40 and 110 ms after each `AP`,
+  still leave a blocked heart unpaced. The alternative is to keep the window open until the pace.
 
 ## Rules that must always hold
 
@@ -26,6 +27,7 @@
 7. A console gets events in order, and never misses one without being told.
 8. The pacemaker never paces a chamber that the active mode doesn't pace, and a signal in a chamber
    that it doesn't sense changes nothing that it does.
+9. A `VX` never withholds or delays its cycle's ventricular pace.
 
 ## Other rules
 
@@ -39,7 +41,7 @@ The pacemaker:
 - Blanking outranks noise, and noise outranks a refractory period.
 - In a mode that paces both chambers, the atrium is paced if the cycle has had no atrial beat by one
   AV delay before the lower rate's wait is up. An `AP` is never followed as an `AS` is: the ventricle
-  is paced when that wait is up.
+  is paced when that wait is up, unless a `VX` brings the pace forward.
 - A noise window that's open when blanking begins starts again when the blanking ends. So steady
   noise passes for one beat at most, and is then paced through, though it hides real beats too.
 - Pulses that are a whole noise window apart or more can't be told from beats, so they may stop the
@@ -57,10 +59,23 @@ Pacing modes:
   are labeled by the old mode. It starts as the pacemaker does at 0 ms: as if both chambers had just
   beaten, with a score of 0. Blanking and noise windows that are running carry on. A change that
   leaves `pacing_mode` as it was makes no such fresh start.
+- A new mode starts far-field and ventricular blanking, and in `aai` and `aoo` `atrial_blanking_ms` as
+  well.
+
+Safety pacing:
+- While `safety_pacing` is on, each `AP` opens a safety window of 110 ms, even during a mode switch.
+  It closes early if the cycle ends, so the `AP` that ends `aai` or `aoo` leaves none for the next mode.
+- Only a signal that would have been `VS` becomes `VX`. So blanking, noise and the refractory period
+  all outrank the window, and a signal in the `AP`'s own millisecond comes before it.
+- A `VX` takes the ventricular signal's place among one millisecond's events, and opens the noise
+  window. It isn't a beat for either rate, and a cycle may have several.
+- After a `VX`, the ventricle is paced 110 ms after the `AP`, or at its usual time if that's sooner,
+  but never sooner than the upper rate allows. A `VX` in the pace's own millisecond doesn't stop it.
 
 The mode switch:
 - Only `ddd` keeps a score and switches. Leaving it while switched, even for `ddi`, reports `MS_OFF`
-  just before `SET`.
+  just before `SET`. If the score reaches 8 in that very millisecond, the mode has switched, so the
+  events are `MS_ON`, `MS_OFF` and `SET`.
 - Each `AS` or `AR` that's faster than the mode switch rate adds 1 to a score from 0 to 8. A slower
   one, or an `AP`, takes 1 off, except that a slow `AR` is ignored unless the mode is switched. The
   mode switches to DDI at 8, and back at 0. Each is timed from the last `AS`, `AR` or `AP`.
