@@ -783,3 +783,38 @@ test "any mode can be held over any other, and reverts to it within a cycle of a
     expect status().mode.name == permanent and not status().pending
   })
 }
+
+const safety_on = `{"type":"program","safety_pacing":true}`
+
+test "safety_pacing starts as false, and is programmed, held and reverted like the others" {
+  with_server(() => {
+    expect ask("a", `{"type":"status"}`).count(`"safety_pacing":false`) == 2
+    tell("a", safety_on)
+    expect status().permanent.safety_pacing and not status().active.safety_pacing
+    tell("a", `{"type":"program","safety_pacing":null}`)
+    tell("a", advance_by(1000))
+    expect status().active == Parameters { safety_pacing: true }
+
+    tell("a", `{"type":"temporary","safety_pacing":false}`)
+    tell("a", advance_by(1000))
+    expect status().active == nominal and status().temporary == nominal
+    expect status().permanent.safety_pacing
+
+    tell("a", `{"type":"revert"}`)
+    tell("a", advance_by(1000))
+    expect status().active.safety_pacing and counters() == "AS=3 VS=3 SET=3"
+  })
+}
+
+test "safety_pacing takes no other kind of value" {
+  with_server(() => {
+    kind = each("program", "temporary")
+    before = status()
+    for value in ["1", "0", `"on"`, `"true"`, `""`, "[true]", `{}`] {
+      reply = ask("a", "\{\"type\":\"{kind}\",\"safety_pacing\":{value}}")
+      expect is_refused(reply, "bad_request")
+    }
+
+    expect status() == before
+  })
+}

@@ -40,6 +40,7 @@ pub data Parameters {
   atrial_refractory_ms: Refractory = 250,      // after the beat that begins a cycle
   ventricular_refractory_ms: Refractory = 250,
   noise_window_ms: NoiseWindow = 50,  // A signal this soon after another is noise.
+  safety_pacing: Bool = false,  // A ventricular signal just after an atrial pace isn't believed.
 }
 
 pub Parameters is Json
@@ -186,6 +187,7 @@ pub data Changes {
   atrial_refractory_ms: Refractory? = none,
   ventricular_refractory_ms: Refractory? = none,
   noise_window_ms: NoiseWindow? = none,
+  safety_pacing: Bool? = none,
 }
 
 pub Changes is Json
@@ -205,6 +207,7 @@ pub spec fn Changes.over(self, base: Parameters) -> Parameters {
   if @atrial_refractory_ms is some(value) { asked.atrial_refractory_ms = value }
   if @ventricular_refractory_ms is some(value) { asked.ventricular_refractory_ms = value }
   if @noise_window_ms is some(value) { asked.noise_window_ms = value }
+  if @safety_pacing is some(value) { asked.safety_pacing = value }
   asked
 }
 
@@ -228,6 +231,7 @@ pub fn Changes.applied_to(self, base: Settings) -> Settings fails Contradiction 
     atrial_refractory_ms: @atrial_refractory_ms else base.atrial_refractory_ms,
     ventricular_refractory_ms: @ventricular_refractory_ms else base.ventricular_refractory_ms,
     noise_window_ms: @noise_window_ms else base.noise_window_ms,
+    safety_pacing: @safety_pacing else base.safety_pacing,
   }
 
   if contradiction_in(changed) is some(contradiction) { fail contradiction }

@@ -73,6 +73,11 @@ test "every parameter can be changed, and keeps its value otherwise" (a: Setting
   expect Changes {}.applied_to(a) == a
 }
 
+test "safety pacing adds no contradiction, and lifts none" (given: Parameters) {
+  expect contradiction_in(Parameters { ..given, safety_pacing: true })
+    == contradiction_in(Parameters { ..given, safety_pacing: false })
+}
+
 test "each parameter has the range that README.md gives" {
   (name, lowest, highest) = each(
     ("lower_rate_bpm", 30, 175),
