@@ -6,6 +6,7 @@ pub type Verdict =
   | noise       // heard, but too soon after another signal to have come from a heart
   | blanked     // not heard, since sensing was switched off
   | unsensed    // not heard, since the mode doesn't sense this chamber
+  | doubted     // heard in the ventricle's safety window, so it may be an atrial pace's echo
 
 pub type Channel {
   pub readonly last_beat_ms: Int = 0,      // when it last paced, or believed a signal

@@ -73,7 +73,14 @@ fn Auditor.check(edit self, event: Event) {
   }
 
   if code is "AS" | "AR" | "AN" | "AB" { expect (code == "AB") == (at < @atrium_deaf_until_ms) }
-  if code is "VS" | "VR" | "VN" | "VB" { expect (code == "VB") == (at < @ventricle_deaf_until_ms) }
+  if code is "VS" | "VX" | "VR" | "VN" | "VB" {
+    expect (code == "VB") == (at < @ventricle_deaf_until_ms)
+  }
+
+  if code == "VX" {
+    expect @active.safety_pacing and @active.pacing_mode is :ddd | :ddi
+  }
+
   if code == "SET" { expect at == @cycle_start_ms }
 
   // A ventricular signal can follow the `AS` that ended a cycle, in the same millisecond.
@@ -219,6 +226,7 @@ fn draw_settings(edit rng: Rng, modes: [Mode]) -> Settings {
       atrial_refractory_ms: 100 + rng.below(401),
       ventricular_refractory_ms: 100 + rng.below(401),
       noise_window_ms: 10 + rng.below(91),
+      safety_pacing: rng.below(2) == 0,
     }
 
     if Settings.of(drawn) is some(settings) { return settings }
@@ -238,6 +246,8 @@ fn draw_session(seed: u64, rounds: Int, modes: [Mode]) -> List<(ConsoleNumber, A
       :pause(Site.all[rng.below(3)], 1 + rng.below(6000)),
       :extra_beat(Site.all[rng.below(3)]),
       :calm(Site.all[rng.below(3)]),
+      // A slow heart that conducts quickly answers an atrial pace in or near the safety window.
+      :set_heart(1500, 100 + rng.below(400), false),
       :disconnect,
     ]
     for action in round { steps.push((1, action, 1 + rng.below(4000))) }

@@ -16,6 +16,7 @@ pub table Label          | code: Str {
   ventricular_noise      | "VN"
   ventricular_blanked    | "VB"
   ventricular_unsensed   | "VU"
+  ventricular_doubted    | "VX"
   mode_switch_on         | "MS_ON"
   mode_switch_off        | "MS_OFF"
   settings_changed       | "SET"

@@ -43,6 +43,8 @@ pub data Model {
   ventricle: Lead = Lead { blanking_left: 100 },
   has_atrium_beaten: Bool = false,
   av_delay_left: Int? = none,
+  safety_window_left: Int = 0,
+  owes_safety_pace: Bool = false,
   since_scored: Int = 0,
   score: Int = 0,
   is_switched: Bool = false,
@@ -54,6 +56,7 @@ pub fn Model.step(edit self, signals: Pulses, wanted: Parameters) -> List<Text> 
   @ventricle.count_time()
   @since_scored += 1
   @av_delay_left = @av_delay_left.map(left => left - 1)
+  @safety_window_left -= 1
 
   if paces(@active, 'v') {
     @step_ventricular(signals, wanted)
@@ -101,10 +104,12 @@ fn Model.step_ventricular(edit self, signals: Pulses, wanted: Parameters) -> Lis
       @beat_atrium()
       @ventricle.blank(@active.crosstalk_blanking_ms, @active)
       @add_to_score(-1)
+      if @active.safety_pacing { @safety_window_left = 110 }
     }
 
     is_av_delay_up = @av_delay_left is some(left) and left <= 0
-    if @is_wait_up(cycle_ms) or (is_av_delay_up and @may_pace(@ventricle)) { codes.push("VP") }
+    is_wanted_early = is_av_delay_up or (@owes_safety_pace and @safety_window_left <= 0)
+    if @is_wait_up(cycle_ms) or (is_wanted_early and @may_pace(@ventricle)) { codes.push("VP") }
   }
 
   if @is_switched != was_switched {
@@ -129,7 +134,10 @@ fn Model.may_pace(self, lead: Lead) -> Bool { lead.since_beat * @active.upper_ra
 
 fn Model.sense_ventricle(edit self) -> Text {
   if not senses(@active, 'v') { return "VU" }
-  "V" + @ventricle.sense(@ventricle.since_beat < @active.ventricular_refractory_ms, @active)
+  code = "V" + @ventricle.sense(@ventricle.since_beat < @active.ventricular_refractory_ms, @active)
+  if code != "VS" or @safety_window_left <= 0 { return code }
+  @owes_safety_pace = true
+  "VX"
 }
 
 fn Model.sense_atrium(edit self) -> Text {
@@ -183,6 +191,8 @@ fn Model.beat_atrium(edit self) {
 fn Model.beat_ventricle(edit self) {
   @has_atrium_beaten = false
   @av_delay_left = none
+  @safety_window_left = 0
+  @owes_safety_pace = false
   @ventricle.since_beat = 0
   @ventricle.blank(@active.ventricular_blanking_ms, @active)
   @atrium.blank(@active.far_field_blanking_ms, @active)

@@ -10,10 +10,14 @@ import ./events { Label, Pulses }
 import ./rate_watch { RateWatch }
 import ./timing { Mode, Settings, is_faster_than, is_slower_than }
 
+const safety_window_ms = 110
+
 type Phase =
   | awaiting_atrium  // The cycle has had no atrial beat yet.
   | tracking         // The ventricle is to follow an atrial beat that was sensed.
   | at_lower_rate    // The atrium has beaten, and the ventricle is paced at the lower rate.
+  | wary             // The same, but the atrium was paced, and that opened a safety window.
+  | safety_pacing    // A signal came in that window, so the ventricle is paced when it's over.
 
 pub type Pacemaker {
   pub readonly now_ms: Int = 0,
@@ -265,7 +269,8 @@ fn Pacemaker.ventricular_pace_due_ms(self) -> Int {
   latest = @ventricle.last_beat_ms + @settings.lower_interval_ms()
   match @phase {
     :tracking => (@atrium.last_beat_ms + @settings.av_delay_ms).clamp(earliest, latest)
-    :awaiting_atrium | :at_lower_rate => latest
+    :safety_pacing => (@atrium.last_beat_ms + safety_window_ms).clamp(earliest, latest)
+    :awaiting_atrium | :at_lower_rate | :wary => latest
   }
 }
 
@@ -294,7 +299,17 @@ fn Pacemaker.hear_atrium(edit self, beat_settings: Settings) -> Verdict {
 fn Pacemaker.hear_ventricle(edit self) -> Verdict {
   if not @settings.pacing_mode.senses_ventricle { return :unsensed }
   is_refractory = @now_ms < @ventricle.last_beat_ms + @settings.ventricular_refractory_ms
-  @ventricle.hear(@now_ms, is_refractory, @settings.noise_window_ms)
+  verdict = @ventricle.hear(@now_ms, is_refractory, @settings.noise_window_ms)
+  if verdict is :believed and @is_safety_window_open() {
+    @phase = :safety_pacing
+    return :doubted
+  }
+
+  verdict
+}
+
+fn Pacemaker.is_safety_window_open(self) -> Bool {
+  @phase is :wary | :safety_pacing and @now_ms < @atrium.last_beat_ms + safety_window_ms
 }
 
 fn Pacemaker.pace_atrium(edit self, beat_settings: Settings) {
@@ -303,7 +318,9 @@ fn Pacemaker.pace_atrium(edit self, beat_settings: Settings) {
   @atrium.record_beat(@now_ms, beat_settings.atrial_blanking_ms, beat_settings.noise_window_ms)
   @ventricle.blank(@now_ms, beat_settings.crosstalk_blanking_ms, beat_settings.noise_window_ms)
   if @settings.pacing_mode is :ddd { @atrial_rate.count_pace(@now_ms) }
-  if @settings.pacing_mode.paces_ventricle { @phase = :at_lower_rate }
+  if @settings.pacing_mode.paces_ventricle {
+    @phase = if @settings.safety_pacing { :wary } else { :at_lower_rate }
+  }
 }
 
 // Starts the next cycle of the same mode. In an atrial mode, the beat has started its own timers.
@@ -337,6 +354,7 @@ table atrial_label(verdict: Verdict) -> Label {
   :noise      => :atrial_noise
   :blanked    => :atrial_blanked
   :unsensed   => :atrial_unsensed
+  :doubted    => panic("the atrium has no safety window")
 }
 
 table ventricular_label(verdict: Verdict) -> Label {
@@ -345,6 +363,7 @@ table ventricular_label(verdict: Verdict) -> Label {
   :noise      => :ventricular_noise
   :blanked    => :ventricular_blanked
   :unsensed   => :ventricular_unsensed
+  :doubted    => :ventricular_doubted
 }
 
 // Lists what happened, in order.

@@ -281,3 +281,81 @@ test "the pace that ends aoo blanks both chambers for the next mode" {
     next_settings: next_settings,
   ) == "1000 AP, 1000 SET, 1049 AB, 1050 AR, 1119 VB, 1120 VR"
 }
+
+const safe: Settings = Parameters { safety_pacing: true }
+
+test "the upper rate holds back a safety pace, and a beat of the heart's own may come meanwhile" {
+  settings = Parameters { ..safe, lower_rate_bpm: 100, av_delay_ms: 250 }
+  expect strip(1800, settings: settings).ends_with("1200 VP, 1550 AP, 1800 VP")
+  expect strip(1800, ventricular: [1590], settings: settings)
+    .ends_with("1200 VP, 1550 AP, 1590 VX, 1700 VP")
+  expect strip(1800, ventricular: [1590, 1680], settings: settings)
+    .ends_with("1200 VP, 1550 AP, 1590 VX, 1680 VS")
+}
+
+test "a signal in the millisecond of the atrial pace, or of the window's end, is believed" {
+  expect strip(1000, ventricular: [850], settings: safe) == "850 VS"
+  expect strip(1000, ventricular: [890, 960], settings: safe) == "850 AP, 890 VX, 960 VS"
+}
+
+test "a second VX doesn't move the pace" {
+  expect strip(1000, ventricular: [880, 930], settings: safe) == "850 AP, 880 VX, 930 VX, 960 VP"
+}
+
+test "a VX comes between its millisecond's atrial signal and pace, and its window ends there" {
+  settings = Parameters {
+    ..safe,
+    av_delay_ms: 30,
+    crosstalk_blanking_ms: 10,
+    ventricular_blanking_ms: 10,
+    noise_window_ms: 10,
+  }
+
+  expect strip(1100, atrial: [1000], ventricular: [1000, 1050], settings: settings)
+    == "970 AP, 1000 AB, 1000 VX, 1000 VP, 1050 VR"
+}
+
+test "noise and the refractory period outrank the safety window, and bring no pace forward" {
+  refractory = Parameters {
+    ..safe,
+    lower_rate_bpm: 100,
+    av_delay_ms: 250,
+    ventricular_refractory_ms: 400,
+  }
+
+  expect strip(1800, ventricular: [1590], settings: refractory)
+    .ends_with("1550 AP, 1590 VR, 1800 VP")
+  expect strip(1800, ventricular: [1590, 1620], settings: refractory)
+    .ends_with("1550 AP, 1590 VR, 1620 VN, 1800 VP")
+}
+
+test "the pace that ends an atrial mode leaves no safety window for the next mode" {
+  settings = Parameters { ..safe, pacing_mode: each(Mode.aai, Mode.aoo) }
+  next_settings = Parameters { ..safe, ventricular_refractory_ms: 100 }
+  expect strip(1200, ventricular: [1105], settings: settings, next_settings: next_settings)
+    == "1000 AP, 1000 SET, 1105 VS"
+}
+
+test "safety pacing goes on during a mode switch" {
+  expect strip(4100, atrial: beats(400, 250, 9), ventricular: [3940], settings: safe)
+    .ends_with("2400 MS_ON, 3050 VP, 3900 AP, 3940 VX, 4010 VP")
+}
+
+// Returns how often each chamber is paced in a minute of a silent heart, if every atrial pace has
+// an echo on the ventricular lead.
+fn paces_with_echo(settings: Settings, delay_ms: Int) -> (Int, Int) {
+  var pacemaker = Pacemaker(settings), echo_ms = 0, atrial = 0, ventricular = 0
+  for at in 1..=60_000 {
+    tick = pacemaker.step(Pulses { ventricle: at == echo_ms }, settings)
+    if tick.paces.atrium { echo_ms = at + delay_ms }
+    atrial += Int(tick.paces.atrium)
+    ventricular += Int(tick.paces.ventricle)
+  }
+
+  (atrial, ventricular)
+}
+
+test "an echo of every atrial pace stops the ventricular pacing only without safety pacing" {
+  expect paces_with_echo(nominal, 40) == (67, 0)
+  expect paces_with_echo(safe, 40) == (62, 62)
+}

@@ -43,7 +43,7 @@ spec fn is_judged_right(
     some(:blanked) => has_signal and is_sensed and not is_heard
     some(:noise) => is_heard and is_noise
     some(:refractory) => is_heard and not is_noise and is_refractory
-    some(:believed) => is_heard and not is_noise and not is_refractory
+    some(:believed | :doubted) => is_heard and not is_noise and not is_refractory
   }
 }
 
@@ -187,7 +187,7 @@ spec fn points_due(before: Pacemaker, tick: Tick) -> Int? {
     some(:believed | :refractory) if is_fast => 1
     some(:believed) => -1
     some(:refractory) => if before.atrial_rate.is_racing { -1 } else { 0 }
-    some(:noise | :blanked | :unsensed) | none => none
+    some(:noise | :blanked | :unsensed | :doubted) | none => none
   }
 }
 
@@ -230,6 +230,7 @@ pub spec fn Tick.labels_due(self) -> [Label] {
     + label_if(@ventricular_signal == :noise, :ventricular_noise)
     + label_if(@ventricular_signal == :blanked, :ventricular_blanked)
     + label_if(@ventricular_signal == :unsensed, :ventricular_unsensed)
+    + label_if(@ventricular_signal == :doubted, :ventricular_doubted)
     + label_if(@paces.atrium, :atrial_pace)
     + label_if(@paces.ventricle, :ventricular_pace)
     + label_if(@starts_mode_switch, :mode_switch_on)
