@@ -28,6 +28,9 @@ pub type Pacemaker {
   phase: Phase = :awaiting_atrium,
 }
   claim if @phase is :tracking { @mode() is :ddd }
+  claim if @phase is :wary | :safety_pacing {
+    @settings.safety_pacing and @settings.pacing_mode is :ddd | :ddi | :doo
+  }
   claim if @settings.pacing_mode is not :ddd { @atrial_rate.score == 0 }
   claim @atrium.last_beat_ms <= @now_ms and @ventricle.last_beat_ms <= @now_ms
   claim (@phase is :awaiting_atrium) == (@atrium.last_beat_ms <= @cycle_start_ms())
@@ -114,9 +117,10 @@ pub fn Pacemaker.step(edit self, signals: Pulses, next_settings: Settings) -> Ti
   claim not is_slower_than(@settings.lower_rate_bpm, @now_ms + 1 - @cycle_began_ms())
 
   // While the atrium races, and in every mode but DDD, the ventricle isn't paced until it can wait
-  // no longer.
+  // no longer, unless the cycle has had a `VX`.
   claim if result.paces.ventricle and ((old self).mode() is not :ddd or result.starts_mode_switch) {
     is_slower_than(old @settings.lower_rate_bpm, @now_ms + 1 - old @ventricle.last_beat_ms)
+      or (old self).has_doubted_in_cycle()
   }
 
   // A sensed chamber's signal is reported as blanked just when sensing is off.
@@ -141,6 +145,14 @@ pub fn Pacemaker.step(edit self, signals: Pulses, next_settings: Settings) -> Ti
   // that had no atrial beat.
   claim if result.paces.ventricle and old @settings.pacing_mode is :ddd | :ddi | :doo {
     result.has_atrial_beat() or (old self).has_atrial_beat_in_cycle()
+  }
+
+  // A signal is doubted just when it's in a safety window, and would otherwise have been believed.
+  claim follows_safety_window_rules(old self, result, self)
+
+  // Whatever those rules say, a cycle has no `VX` with safety pacing off, or outside DDD and DDI.
+  claim if result.ventricular_signal == :doubted {
+    old @settings.safety_pacing and old @settings.pacing_mode is :ddd | :ddi
   }
 
   // The mode switches just when the score says so, and each switch is reported.
@@ -252,6 +264,40 @@ pub fn ignores_unsensed_signals(
   disturbed.step(signals, next_settings) == expected and disturbed == quiet
 }
 
+// A third: if the first of these milliseconds has a `VX`, then whatever signals follow, its cycle
+// gets any ventricular pace that it would have had without that signal, and gets it no later.
+pub fn paces_despite_doubted_signal(start: Pacemaker, inputs: [(Pulses, Settings)]) -> Bool {
+  claim result
+
+  var disturbed = copy start, quiet = copy start
+  for at, (signals, next_settings) in inputs {
+    invariant if at == 0 { disturbed == quiet } else { differs_by_doubt(disturbed, quiet) }
+
+    disturbed_tick = disturbed.step(signals, next_settings)
+    if at == 0 and disturbed_tick.ventricular_signal != :doubted { return true }
+    quiet_signals = Pulses { atrium: signals.atrium, ventricle: signals.ventricle and at > 0 }
+    quiet_tick = quiet.step(quiet_signals, next_settings)
+
+    if disturbed_tick.paces.ventricle or quiet_tick.ventricular_signal == :believed { return true }
+    if quiet_tick.paces.ventricle or disturbed_tick.ventricular_signal == :believed { return false }
+  }
+
+  true
+}
+
+// All that a `VX` leaves behind is a pace that's owed, and a noise window that may close later.
+spec fn differs_by_doubt(disturbed: Pacemaker, quiet: Pacemaker) -> Bool {
+  disturbed.phase is :safety_pacing
+    and quiet.phase is :wary | :safety_pacing
+    and disturbed.now_ms == quiet.now_ms
+    and disturbed.settings == quiet.settings
+    and disturbed.atrium.last_beat_ms == quiet.atrium.last_beat_ms
+    and disturbed.ventricle.last_beat_ms == quiet.ventricle.last_beat_ms
+    and disturbed.ventricle.blanked_until_ms == quiet.ventricle.blanked_until_ms
+    and disturbed.ventricle.window_start_ms is some(start)
+    and (quiet.ventricle.window_start_ms else start) <= start
+}
+
 // The atrium is paced one AV delay before the ventricle would be. But if the last cycle ended soon
 // after its atrial beat, that could break the upper rate, so the pace may have to wait. An atrial
 // mode just waits for the lower rate.
@@ -313,7 +359,7 @@ fn Pacemaker.is_safety_window_open(self) -> Bool {
 }
 
 fn Pacemaker.pace_atrium(edit self, beat_settings: Settings) {
-  proved require @ventricle.last_beat_ms < @now_ms
+  proved require @ventricle.last_beat_ms < @now_ms and @settings.pacing_mode.paces_atrium
 
   @atrium.record_beat(@now_ms, beat_settings.atrial_blanking_ms, beat_settings.noise_window_ms)
   @ventricle.blank(@now_ms, beat_settings.crosstalk_blanking_ms, beat_settings.noise_window_ms)

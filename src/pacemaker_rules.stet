@@ -25,7 +25,7 @@ spec fn is_in_window(start_ms: Int?, at_ms: Int, noise_window_ms: Int) -> Bool {
 }
 
 // A chamber that isn't sensed outranks blanking, which outranks noise, which outranks a refractory
-// period.
+// period. The safety window's rules say whether a signal that passes them all is believed.
 spec fn is_judged_right(
   before: Pacemaker,
   channel: Channel,
@@ -73,6 +73,25 @@ spec fn follows_sensing_rules(before: Pacemaker, signals: Pulses, tick: Tick) ->
       signals.ventricle,
       tick.ventricular_signal,
     )
+}
+
+spec fn Pacemaker.has_opened_safety_window(self) -> Bool { @phase is :wary | :safety_pacing }
+
+spec fn Pacemaker.has_doubted_in_cycle(self) -> Bool { @phase is :safety_pacing }
+
+// With safety pacing on, an atrial pace opens a window of 110 ms, in which a ventricular signal is
+// doubted and not believed. Neither the window nor the doubt outlasts the cycle.
+spec fn follows_safety_window_rules(before: Pacemaker, tick: Tick, after: Pacemaker) -> Bool {
+  is_open = before.has_opened_safety_window() and after.now_ms - before.atrium.last_beat_ms < 110
+  opens = tick.paces.atrium and before.settings.safety_pacing
+  doubts = tick.ventricular_signal == :doubted
+  goes_on = not ends_cycle(before, tick)
+
+  tick.atrial_signal != :doubted
+    and (if is_open { tick.ventricular_signal != :believed } else { not doubts })
+    and after.has_opened_safety_window()
+      == (goes_on and (opens or before.has_opened_safety_window()))
+    and after.has_doubted_in_cycle() == (goes_on and (doubts or before.has_doubted_in_cycle()))
 }
 
 // The blanking of the beat that ends a cycle goes by the new settings.
@@ -143,8 +162,9 @@ spec fn has_window(channel: Channel, start_ms: Int?, is_interrupted: Bool) -> Bo
 
 // A mode that paces one chamber does so when the lower rate's wait is up. In the others, the atrium
 // is paced once a cycle at most, one AV delay before that. The ventricle is paced when the wait is
-// up, or one AV delay after an atrial beat that it follows. The upper rate holds either pace back,
-// and a believed ventricular beat prevents both.
+// up, or one AV delay after an atrial beat that it follows, or 110 ms after the atrial pace in a
+// cycle that has had a `VX`. The upper rate holds either chamber's pace back, and a believed
+// ventricular beat prevents both.
 spec fn follows_pacing_rules(before: Pacemaker, tick: Tick, after: Pacemaker) -> Bool {
   settings = before.settings
   cycle_ms = after.now_ms - before.cycle_began_ms()
@@ -165,10 +185,10 @@ spec fn follows_pacing_rules(before: Pacemaker, tick: Tick, after: Pacemaker) ->
   is_following = (before.phase is :tracking or is_atrium_believed)
     and settings.pacing_mode is :ddd
     and not is_switch_due(before, tick)
+  is_wanted_early = (is_following and atrial_wait_ms >= settings.av_delay_ms)
+    or (before.has_doubted_in_cycle() and atrial_wait_ms >= 110)
   is_ventricle_due = (is_wait_up and not before.is_in_atrial_mode())
-    or (is_following
-      and atrial_wait_ms >= settings.av_delay_ms
-      and not is_faster_than(settings.upper_rate_bpm, cycle_ms))
+    or (is_wanted_early and not is_faster_than(settings.upper_rate_bpm, cycle_ms))
 
   tick.paces.atrium == (is_atrium_due and not is_inhibited)
     and tick.paces.ventricle == (is_ventricle_due and not is_inhibited)
