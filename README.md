@@ -84,6 +84,7 @@ happened before a reply arrive before it. If it falls more than 65,536 events be
 | `AN`, `VN` | Taken for noise. |
 | `AB`, `VB` | Arrived in a blanking period. The bench reports it, but the pacemaker never hears it. |
 | `AU`, `VU` | Arrived in a chamber that the mode doesn't sense, even in blanking. The pacemaker never hears it either. |
+| `VX` | Would have been `VS`, but came in a [safety window](#safety-pacing). It isn't a beat. |
 | `MS_ON`, `MS_OFF` | Mode switch, in `ddd`: the ventricle stopped, or resumed, following the atrium. Leaving `ddd` ends a switch too. |
 | `SET` | Different settings took effect. |
 
@@ -103,6 +104,7 @@ happened before a reply arrive before it. If it falls more than 65,536 events be
 | `atrial_refractory_ms` | 100–500 | 250 | The atrium is refractory from its beat until this long after the ventricle's, or in `aai` after its own. |
 | `ventricular_refractory_ms` | 100–500 | 250 | The ventricle is refractory for this long after its beat. |
 | `noise_window_ms` | 10–100 | 50 | A signal sooner than this after the last one heard is noise. |
+| `safety_pacing` | `true`, `false` | `false` | A ventricular signal just after an atrial pace doesn't withhold the ventricular pace. [See below](#safety-pacing). |
 
 In every mode, settings are contradictory unless all of these hold, where a rate's interval is
 60,000 ms divided by the rate, rounded down for the lower rate and up for the others:
@@ -132,6 +134,18 @@ A cycle runs from one ventricular beat, paced or believed, to the next. In `aai`
 between atrial beats. A new mode takes effect at the beat that ends the old mode's cycle, and starts
 as if both chambers had just beaten.
 
+### Safety pacing
+
+A ventricular signal just after an atrial pace may be only that pace's echo. While `safety_pacing` is
+on, each `AP` opens a safety window of 110 ms, which closes early if the cycle ends. A signal in it
+that would have been `VS` is `VX`, so this shows only in `ddd` and `ddi`. The cycle goes on, and the
+ventricle is paced 110 ms after the `AP`, or at its usual time if that's sooner:
+
+    1850 AP, 1890 VX, 1960 VP
+
+That's an ordinary `VP`. So it waits if it would break the upper rate, and a `VS` that comes once the
+window is over still prevents it.
+
 [NOTES.md](NOTES.md) has the finer rules.
 
 ## What's proved, and what's tested
@@ -147,12 +161,15 @@ Of the pacemaker, for every millisecond, whatever its signals, mode and settings
   than the active upper rate allows. No chamber is paced in the same millisecond as a beat that it
   believed.
 - No cycle outlasts the active lower rate's interval. After a mode switch, and in every mode but
-  `ddd`, the ventricle is paced only when that wait is up.
+  `ddd`, the ventricle is paced only when that wait is up, unless the cycle has had a `VX`.
 - Blanking lasts just as long as is programmed. A blanked signal changes no pace, and leaves the
   pacemaker exactly as it would have been.
-- Each signal is believed, refractory, noise, blanked or unsensed just as this page and NOTES.md say.
-  Each pace comes in just the millisecond that they give, and the mode switches just when their score
-  says so. A new mode starts afresh as they say, and no other change does.
+- Each signal is believed, refractory, noise, blanked, unsensed or `VX` just as this page and NOTES.md
+  say. Each pace comes in just the millisecond that they give, and the mode switches just when their
+  score says so. A new mode starts afresh as they say, and no other change does.
+- There's no `VX`, and so no safety pace, with `safety_pacing` off, or outside `ddd` and `ddi`.
+- Whatever signals follow a `VX`, its cycle gets any ventricular pace that it would have had without
+  that signal, and gets it no later.
 - A mode that paces both chambers never paces the ventricle in a cycle that had no atrial beat. Only
   an `AS` or `AR` in `ddd` that's faster than the upper rate can switch the mode to DDI.
 - The active settings change as a whole, at the beat that ends a cycle and at no other time.
