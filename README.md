@@ -152,76 +152,85 @@ window is over still prevents it.
 
 ### Proved
 
-Of the pacemaker, for every millisecond, whatever its signals, mode and settings
-(`src/pacemaker.stet`, `src/pacemaker_rules.stet`):
+Here a beat is a pace, or a signal that the pacemaker believed (`AS` or `VS`).
 
-- No chamber is paced that the active mode doesn't pace. A signal in a chamber that it doesn't sense
-  is reported, and changes nothing else.
-- No pace comes sooner after its chamber's last beat, paced or believed, or after a new mode's start,
-  than the active upper rate allows. No chamber is paced in the same millisecond as a beat that it
-  believed.
-- No cycle outlasts the active lower rate's interval. After a mode switch, and in every mode but
-  `ddd`, the ventricle is paced only when that wait is up, unless the cycle has had a `VX`.
-- Blanking lasts just as long as is programmed. A blanked signal changes no pace, and leaves the
-  pacemaker exactly as it would have been.
-- Each signal is believed, refractory, noise, blanked, unsensed or `VX` just as this page and NOTES.md
-  say. Each pace comes in just the millisecond that they give, and the mode switches just when their
-  score says so. A new mode starts afresh as they say, and no other change does.
+Of the pacemaker, for every millisecond, whatever its signals, mode and settings
+(`src/pacemaker.stet`, `src/pacemaker_rules.stet`, `src/timing.stet`):
+
+- A chamber is never paced sooner after its last beat, or after a new mode's start, than the active
+  upper rate allows.
+- No cycle outlasts the active lower rate's interval.
+- Only the chambers that the active mode paces are paced. A mode that paces both never paces the
+  ventricle in a cycle that had no atrial beat.
+- Each pace comes in just the millisecond that this page and NOTES.md give. The ventricle is paced
+  before the lower rate's wait is up only to follow an `AS` in `ddd`, or after a `VX`. It doesn't
+  follow one during a mode switch.
+- Each signal gets the label that the blanking, noise window, refractory period and safety window
+  call for. Blanking lasts just as long as is programmed.
+- A signal that's blanked, or in a chamber that isn't sensed, is reported. It changes no pace, and
+  leaves the pacemaker exactly as it would have been.
 - There's no `VX`, and so no safety pace, with `safety_pacing` off, or outside `ddd` and `ddi`.
-- Whatever signals follow a `VX`, its cycle gets any ventricular pace that it would have had without
-  that signal, and gets it no later.
-- A mode that paces both chambers never paces the ventricle in a cycle that had no atrial beat. Only
-  an `AS` or `AR` in `ddd` that's faster than the upper rate can switch the mode to DDI.
-- The active settings change as a whole, at the beat that ends a cycle and at no other time.
-- Active settings have none of the contradictions above. The blanking and refractory periods that
-  they start at a ventricular beat, or between two cycles of `aai`, are over by the time the chamber
-  can next be paced, and so is a noise window that follows that blanking.
+- A `VX` never withholds or delays its cycle's ventricular pace, compared with the same cycle without
+  that signal.
+- The mode switches just when the score in NOTES.md says so. Only an `AS` or `AR` in `ddd` can switch
+  it to `ddi`, and never one that's slow enough for the upper rate.
+- The active settings change as a whole, at the beat that ends a cycle and at no other time. A new
+  `pacing_mode` starts afresh, and no other change does.
+- Active settings have none of the contradictions above. So they leave room, before a chamber's next
+  pace, for its refractory period, and for its blanking and then one noise window. These are measured
+  from the ventricle's beat, or in `aai` from the atrium's.
 
 Of the bench, over its whole life (`src/bench.stet`, `src/bench_rates.stet`):
 
-- The pacemaker runs once for each millisecond. It's handed the temporary settings if there are any,
-  and otherwise the permanent ones. They're active from the end of the cycle, which is within two
-  seconds of the bench's time.
-- The events are just what it did, in order, at the times when it did it. Among them, no pace follows
-  an earlier beat of its chamber faster than the upper rate that was active, even across a change of
-  mode.
+- The pacemaker runs once for each millisecond.
+- At the end of each cycle it takes up the temporary settings if there are any, and otherwise the
+  permanent ones. So a change or a revert waits for two seconds at most, by the bench's clock.
+- The events are just what it did, in order, at the times when it did it. They never show a pace
+  sooner after its chamber's last beat than the active upper rate allows, even across a change of mode.
 - Each counter is the number of such events since the last `clear_counters`.
 
 Of a request, once it has been parsed (`src/commands.stet`):
 
-- It's refused just if it would leave contradictory settings, temporary ones are in its way, or it
-  advances a real clock. The code says which, and a refused request alters nothing.
+- It's refused if it would leave contradictory settings, if temporary ones are in its way, or if it
+  advances a real clock, and for no other reason. The code says which, and a refusal alters nothing.
 - An accepted change sets the fields that it names, and no others. Only `program` alters the
-  permanent settings, and no console can alter another's temporary ones. `revert` ends its own.
+  permanent settings. A console's `revert` ends its own temporary ones, and it can't alter another's.
 - `advance` moves the clock by just its duration. `status` and `counters` report the bench as it is.
 
 Of a connection (`src/session.stet`, `src/feed.stet`):
 
-- Its requests run under an id that no other console has. However its handler returns or fails, that
-  console is released, which ends its temporary settings and nobody else's.
-- Answering a frame runs no request but the one that it holds. That's run once, and gets one reply.
-- A subscriber is sent the log's events from its `subscribe` on, in order, and once each. Any that it
-  skips are counted exactly by a `gap`, which only happens when they're more than 65,536 behind. A
-  parsed request's reply is sent after the events that came before it.
+- No two connections are taken for the same console. When the server finishes with one, it ends that
+  console's temporary settings and nobody else's.
+- Answering a frame runs no request but the one that it holds. That's run once, and gets one reply
+  unless the connection fails.
+- A subscriber is sent the events from its `subscribe` on, in order, and once each. Any that it skips
+  are counted exactly by a `gap`, which only happens when they're more than 65,536 behind. A parsed
+  request's reply is sent after the events that came before it.
 
 ### Where the proofs stop
 
-- They begin with a parsed request, and end with the messages that are handed to the connection.
-  JSON, framing, the spelling of labels and modes, and the socket are only tested.
-- They don't follow the bench from one request to the next. That every connection works on the same
-  one, and that each change to it is kept, and kept just once, is only tested.
-- They don't cover a call that panics. The release after a panic is only tested.
-- They don't say that anything happens in time. It's only tested that a dead or silent connection is
-  noticed, that a waiting subscriber is woken, and that a real clock keeps the bench moving.
+- They don't say that a heart that needs pacing gets it. Noise that's believed counts as a beat, and
+  can hold off the pace, even after a `VX`. It's only tested that steady noise is paced through when
+  its pulses are less than a noise window apart.
+- They don't say that a real beat is recognized. It's only tested that a noise window closes again on
+  a quiet lead, and [REVIEWS.md](REVIEWS.md) has a racing ventricle that holds the atrium's open.
 - They don't say that a racing atrium switches the mode, since blanking and the noise window can hide
   its beats. That's only tested, at the starting settings, and NOTES.md has races that don't.
 - They hold for any signals. The heart, what requests do to it, and its wiring to the pacemaker are
   only tested.
+- They don't say that anything happens in time. It's only tested that a dead or silent connection is
+  noticed, so that its temporary settings end. The same goes for sending events between requests, and
+  for a real clock keeping the bench moving.
+- They begin with a parsed request, and end with the replies and events that are to be sent. JSON,
+  framing, the spelling of labels and modes, and the socket are only tested.
+- It's only tested that all connections share one bench, and that what a request does to it is kept,
+  just once, for the next request.
+- They don't cover a panic. It's only tested that a console's temporary settings end after one.
 
 The tests also compare every event of random sessions with those of a second pacemaker
-(`src/model.tests`), in every mode and at settings from all over their ranges. The ranges themselves
-are checked at run time, as each request is read. So is that a subscriber never reads past the end of
-the log.
+(`src/model.tests`), in every mode and at settings from all over their ranges. Two things are checked
+on every call, not proved: that a request's numbers are in range, and that no subscriber is sent an event
+that hasn't happened yet.
 
 `slow/silence.stet` checks the minute of silence on real sockets. It's too slow for
 `stet test --scripts`, and its first lines say how to run it.
