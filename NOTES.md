@@ -2,14 +2,7 @@
 
 ## Open questions about the spec
 
-- **What if a pace 110 ms after the `AP` would break the upper rate?** It can with a long AV delay and
-  rates that are close. Rule 1 outranks safety pacing, so we assume that the `VP` comes in the first
-  millisecond that the upper rate allows. With `lower_rate_bpm` 100 and `av_delay_ms` 250, that can be
-  150 ms after the `AP`. The alternative is to leave such a pace at its usual time.
-- **Does a `VS` still prevent the pace after a `VX`?** A signal can come once the window is over: just
-  110 ms after the `AP`, or while the upper rate holds the pace back. We assume that it's judged as
-  usual, so a `VS` ends the cycle with no `VP`. So two stray pulses, 40 and 110 ms after each `AP`,
-  still leave a blocked heart unpaced. The alternative is to keep the window open until the pace.
+None.
 
 ## Rules that must always hold
 
@@ -71,6 +64,11 @@ Safety pacing:
   window. It isn't a beat for either rate, and a cycle may have several.
 - After a `VX`, the ventricle is paced 110 ms after the `AP`, or at its usual time if that's sooner,
   but never sooner than the upper rate allows. A `VX` in the pace's own millisecond doesn't stop it.
+- A safety pace that would break the upper rate comes in the first millisecond that the rate allows.
+  With `lower_rate_bpm` 100 and `av_delay_ms` 250, that can be 150 ms after the `AP`.
+- A signal that comes once the window is over is judged as usual, even while the upper rate holds the
+  pace back, so a `VS` ends the cycle with no `VP`. Two stray pulses, 40 and 110 ms after each `AP`,
+  still leave a blocked heart unpaced.
 
 The mode switch:
 - Only `ddd` keeps a score and switches. Leaving it while switched, even for `ddi`, reports `MS_OFF`
@@ -87,6 +85,8 @@ The mode switch:
   count. That's rare at the starting settings, and common at others. With just `noise_window_ms` at
   100, a race at 200 to 260 ms can go unnoticed, and so can one at 180 to 280 ms with
   `far_field_blanking_ms` at 150.
+- A race whose beats are partly blanked may switch the mode on and off for as long as it lasts. At the
+  starting settings with `av_conduction_ms` 240, a 264 ms race does so about nine times a minute.
 
 Settings:
 - Every contradiction applies in every mode, even to settings that the mode doesn't use.
