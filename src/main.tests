@@ -907,3 +907,80 @@ test "safety pacing doesn't show in doo" {
     expect events_with_beats([1890], 2000) == "850 AP, 1000 VP, 1000 SET, 1850 AP, 1890 VU, 2000 VP"
   })
 }
+
+const steady_atrium_fields =
+  `"lower_rate_bpm":120,"upper_rate_bpm":140,"atrial_blanking_ms":60,` + `"noise_window_ms":100`
+
+test "settings that would take a steady or a lone beat for noise are refused" {
+  with_server(() => {
+    fields = each(
+      steady_atrium_fields + `,"far_field_blanking_ms":200`,
+      `"ventricular_blanking_ms":200,"noise_window_ms":100`,
+      `"far_field_blanking_ms":200,"noise_window_ms":100,"atrial_refractory_ms":200`,
+    )
+    kind = each("program", "temporary")
+    expect is_refused(ask("a", "\{\"type\":\"{kind}\",{fields}}"), "contradiction")
+    after = status()
+    expect after.active == nominal and after.permanent == nominal
+    expect after.temporary is none and not after.pending
+  })
+}
+
+test "blanking and a noise window may just fill a refractory period, and a refusal names all three" {
+  with_server(() => {
+    (accepted, refused, blanking, refractory) = each(
+      (
+        `"ventricular_refractory_ms":150`,
+        `"ventricular_refractory_ms":149`,
+        "ventricular_blanking_ms",
+        "ventricular_refractory_ms",
+      ),
+      (
+        `"atrial_refractory_ms":100`,
+        `"atrial_refractory_ms":100,"atrial_blanking_ms":51`,
+        "atrial_blanking_ms",
+        "atrial_refractory_ms",
+      ),
+      (
+        `"far_field_blanking_ms":200`,
+        `"far_field_blanking_ms":200,"atrial_refractory_ms":249`,
+        "far_field_blanking_ms",
+        "atrial_refractory_ms",
+      ),
+      (
+        `"far_field_blanking_ms":200`,
+        `"far_field_blanking_ms":200,"ventricular_refractory_ms":249`,
+        "far_field_blanking_ms",
+        "ventricular_refractory_ms",
+      ),
+    )
+    start = "\{\"type\":\"program\",\"pacing_mode\":\"{each("ddd", "voo")}\","
+    reply = ask("a", "{start}{refused}}")
+    expect is_refused(reply, "contradiction")
+    expect [blanking, "noise_window_ms", refractory].all(name => reply.contains(name))
+    tell("a", "{start}{accepted}}")
+  })
+}
+
+test "a steady atrium is followed under the longest far-field blanking that's accepted" {
+  with_subscriber(() => {
+    tell("a", `{"type":"program","far_field_blanking_ms":150,` + steady_atrium_fields + "}")
+    tell("a", `{"type":"set_heart","sinus_interval_ms":440,"av_block":true}`)
+    expect events_over(2000)
+      == "440 AS, 590 VP, 590 SET, 880 AS, 1030 VP, 1320 AS, 1470 VP, 1760 AS, 1910 VP"
+  })
+}
+
+test "a lone atrial beat is believed after a minute of a racing ventricle" {
+  with_subscriber(() => {
+    tell("a", `{"type":"program","far_field_blanking_ms":150,"noise_window_ms":100}`)
+    _ = events_over(2000)
+    tell("a", `{"type":"race","chamber":"ventricle","interval_ms":290,"duration_ms":600000}`)
+    _ = events_over(2000)
+    tell("a", `{"type":"pause","chamber":"atrium","duration_ms":600000}`)
+    expect events_over(60_000).ends_with("63770 VS")
+    expect events_over(19) == ""
+    tell("a", `{"type":"extra_beat","chamber":"atrium"}`)
+    expect events_over(100) == "64020 AS, 64060 VS"
+  })
+}
