@@ -3,7 +3,7 @@
 // A cycle runs from one ventricular beat to the next, and has at most one atrial beat. In the
 // atrial modes it runs from one atrial beat to the next. Each timer is worked out from the time of
 // a beat and the cycle's settings.
-part pacemaker_rules
+part pacemaker_noise, pacemaker_rules
 
 import ./channel { Channel, Verdict }
 import ./events { Label, Pulses }
@@ -34,6 +34,7 @@ pub type Pacemaker {
   claim if @settings.pacing_mode is not :ddd { @atrial_rate.score == 0 }
   claim @atrium.last_beat_ms <= @now_ms and @ventricle.last_beat_ms <= @now_ms
   claim (@phase is :awaiting_atrium) == (@atrium.last_beat_ms <= @cycle_start_ms())
+  claim max(latest_start_ms(@atrium), latest_start_ms(@ventricle)) <= @now_ms + 200
 
 // What the pacemaker did in one millisecond.
 pub data Tick {
