@@ -21,6 +21,8 @@ None.
 8. The pacemaker never paces a chamber that the active mode doesn't pace, and a signal in a chamber
    that it doesn't sense changes nothing that it does.
 9. A `VX` never withholds or delays its cycle's ventricular pace.
+10. With steady settings and no noise, a steady rhythm whose beats come after the refractory period is
+    never taken for noise, and blanking never holds a noise window open for good.
 
 ## Other rules
 
@@ -37,6 +39,8 @@ The pacemaker:
   is paced when that wait is up, unless a `VX` brings the pace forward.
 - A noise window that's open when blanking begins starts again when the blanking ends. So steady
   noise passes for one beat at most, and is then paced through, though it hides real beats too.
+- That goes for crosstalk blanking too. So after a `VR` that comes just before an `AP`, the next
+  ventricular beat can be `VN`, though it's past the refractory period.
 - Pulses that are a whole noise window apart or more can't be told from beats, so they may stop the
   pacing. At the starting settings, ventricular noise every 50 ms leaves a blocked heart unpaced for
   as long as it lasts.
@@ -90,8 +94,8 @@ The mode switch:
 
 Settings:
 - Every contradiction applies in every mode, even to settings that the mode doesn't use.
-- Settings under which blanking could hold a noise window open for good are refused, by README.md's
-  last two contradictions, though some that would have worked are refused with them.
+- Settings that could break rule 10 are refused, by README.md's last four contradictions, though some
+  that would have worked are refused with them.
 - A change builds on the last one that was accepted, even if that hasn't taken effect yet.
 - One console at a time may hold temporary settings. Meanwhile `program` is refused, even from that
   console, and so are the others' `temporary` and `revert`. With none held, `revert` does nothing.

@@ -111,12 +111,15 @@ In every mode, settings are contradictory unless all of these hold, where a rate
 
 - lower rate < upper rate < mode switch rate
 - AV delay + atrial refractory ≤ the upper rate's interval
-- ventricular blanking ≤ ventricular refractory < the upper rate's interval
-- far-field blanking ≤ atrial refractory
+- ventricular refractory < the upper rate's interval
 - crosstalk blanking < AV delay
 - atrial blanking + noise window < the mode switch rate's interval
-- the longer of far-field and ventricular blanking + noise window + AV delay ≤ the lower rate's interval
-- ventricular blanking + noise window ≤ the upper rate's interval
+- ventricular blanking + noise window + AV delay ≤ the lower rate's interval
+- atrial blanking + noise window ≤ atrial refractory
+- ventricular blanking + noise window ≤ ventricular refractory
+- far-field blanking + noise window ≤ each of the two refractory periods
+
+The refusal's `message` names the settings in one that doesn't hold.
 
 ### Pacing modes
 
@@ -155,7 +158,7 @@ window is over still prevents it.
 Here a beat is a pace, or a signal that the pacemaker believed (`AS` or `VS`).
 
 Of the pacemaker, for every millisecond, whatever its signals, mode and settings
-(`src/pacemaker.stet`, `src/pacemaker_rules.stet`, `src/timing.stet`):
+(`src/pacemaker.stet`, its parts `src/pacemaker_*.stet`, and `src/timing.stet`):
 
 - A chamber is never paced sooner after its last beat, or after a new mode's start, than the active
   upper rate allows.
@@ -167,6 +170,9 @@ Of the pacemaker, for every millisecond, whatever its signals, mode and settings
   follow one during a mode switch.
 - Each signal gets the label that the blanking, noise window, refractory period and safety window
   call for. Blanking lasts just as long as is programmed.
+- While the settings stay the same, a second with no signal on a lead closes its noise window, whatever
+  the other lead does. Once it's closed, none of that lead's signals is taken for noise, so long as
+  they all come after the refractory period and are at least 100 ms apart.
 - A signal that's blanked, or in a chamber that isn't sensed, is reported. It changes no pace, and
   leaves the pacemaker exactly as it would have been.
 - There's no `VX`, and so no safety pace, with `safety_pacing` off, or outside `ddd` and `ddi`.
@@ -212,8 +218,8 @@ Of a connection (`src/session.stet`, `src/feed.stet`):
 - They don't say that a heart that needs pacing gets it. Noise that's believed counts as a beat, and
   can hold off the pace, even after a `VX`. It's only tested that steady noise is paced through when
   its pulses are less than a noise window apart.
-- They don't say that a real beat is recognized. It's only tested that a noise window closes again on
-  a quiet lead, and [REVIEWS.md](REVIEWS.md) has a racing ventricle that holds the atrium's open.
+- They don't say that every real beat is recognized. One may be taken for noise just after noise or
+  a change of settings, or in a rhythm that has beats in the refractory period too.
 - They don't say that a racing atrium switches the mode, since blanking and the noise window can hide
   its beats. That's only tested, at the starting settings, and NOTES.md has races that don't.
 - They hold for any signals. The heart, what requests do to it, and its wiring to the pacemaker are

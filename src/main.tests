@@ -238,20 +238,32 @@ test "a refused program changes nothing, not even its valid part" {
 
 test "settings under which blanking would hold a noise window open for good are refused" {
   with_server(() => {
-    fields = each(
+    (fields, blanking, accepted_ms) = each(
       // Pacing at the lower rate would deafen the ventricle,
-      `"lower_rate_bpm":150,"upper_rate_bpm":160,"atrial_refractory_ms":200,`
-        + `"ventricular_blanking_ms":200,"crosstalk_blanking_ms":60`,
+      (
+        `"lower_rate_bpm":150,"upper_rate_bpm":160,"atrial_refractory_ms":200,`
+          + `"crosstalk_blanking_ms":60`,
+        "ventricular_blanking_ms",
+        200,
+      ),
       // or the atrium.
-      `"lower_rate_bpm":120,"upper_rate_bpm":140,"av_delay_ms":220,"atrial_refractory_ms":200,`
-        + `"far_field_blanking_ms":200,"atrial_blanking_ms":150`,
+      (
+        `"lower_rate_bpm":120,"upper_rate_bpm":140,"av_delay_ms":220,"atrial_refractory_ms":200,`
+          + `"atrial_blanking_ms":150`,
+        "far_field_blanking_ms",
+        170,
+      ),
       // Pacing at the upper rate would deafen the ventricle.
-      `"upper_rate_bpm":210,"mode_switch_rate_bpm":250,"av_delay_ms":100,`
-        + `"atrial_refractory_ms":100,"ventricular_blanking_ms":200`,
+      (
+        `"upper_rate_bpm":210,"mode_switch_rate_bpm":250,"av_delay_ms":100,`
+          + `"atrial_refractory_ms":100`,
+        "ventricular_blanking_ms",
+        200,
+      ),
     )
-    reply = ask("a", `{"type":"program","noise_window_ms":100,` + fields + "}")
-    expect is_refused(reply, "contradiction")
-    tell("a", `{"type":"program","noise_window_ms":30,` + fields + "}")
+    start = "\{\"type\":\"program\",{fields},\"{blanking}\":"
+    expect is_refused(ask("a", "{start}200,\"noise_window_ms\":100}"), "contradiction")
+    tell("a", "{start}{accepted_ms},\"noise_window_ms\":30}")
   })
 }
 

@@ -82,6 +82,18 @@ test "a noise window that blanking interrupts starts again afterward" {
   expect strip(500, ventricular: [300, 450]) == "300 VS, 450 VR"
 }
 
+test "an atrial pace just after a VR carries its noise window past the refractory period" {
+  settings = Parameters {
+    lower_rate_bpm: 100,
+    av_delay_ms: 250,
+    ventricular_refractory_ms: 400,
+    crosstalk_blanking_ms: 100,
+  }
+
+  expect strip(1800, ventricular: [1540, 1690], settings: settings)
+    .ends_with("1200 VP, 1540 VR, 1550 AP, 1690 VN, 1800 VP")
+}
+
 test "steady noise passes for one beat at most, and then pacing goes on through it" (
   settings: Settings,
   start_ms: u8,
@@ -129,18 +141,25 @@ test "at any settings that are accepted, a lone beat on a quiet lead prevents it
   (lower_rate_bpm, upper_rate_bpm) = each((60, 210), (120, 140), (150, 190), (175, 200))
   (far_field_blanking_ms, ventricular_blanking_ms) = (each(10, 200), each(10, 200))
   av_delay_ms = each(30, 85, 110, 150, 220)
+  (atrial_blanking_ms, noise_window_ms) = (each(10, 180), each(10, 50, 100))
   settings = Settings.of(Parameters {
     lower_rate_bpm,
     upper_rate_bpm,
     mode_switch_rate_bpm: 211,
     av_delay_ms,
-    atrial_blanking_ms: each(10, 180),
+    atrial_blanking_ms,
     far_field_blanking_ms,
     ventricular_blanking_ms,
     crosstalk_blanking_ms: each(10, min(av_delay_ms - 20, 200)),
-    atrial_refractory_ms: max(far_field_blanking_ms, 100),
-    ventricular_refractory_ms: 200,
-    noise_window_ms: each(10, 50, 100),
+    atrial_refractory_ms: max(
+      max(atrial_blanking_ms, far_field_blanking_ms) + noise_window_ms,
+      100,
+    ),
+    ventricular_refractory_ms: max(
+      max(ventricular_blanking_ms, far_field_blanking_ms) + noise_window_ms,
+      200,
+    ),
+    noise_window_ms,
   }) else return
 
   verdicts = verdicts_on_lone_beats(settings, is_atrium_followed: each(false, true))
@@ -331,7 +350,7 @@ test "noise and the refractory period outrank the safety window, and bring no pa
 
 test "the pace that ends an atrial mode leaves no safety window for the next mode" {
   settings = Parameters { ..safe, pacing_mode: each(Mode.aai, Mode.aoo) }
-  next_settings = Parameters { ..safe, ventricular_refractory_ms: 100 }
+  next_settings = Parameters { ..safe, ventricular_blanking_ms: 50, ventricular_refractory_ms: 100 }
   expect strip(1200, ventricular: [1105], settings: settings, next_settings: next_settings)
     == "1000 AP, 1000 SET, 1105 VS"
 }

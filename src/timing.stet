@@ -65,10 +65,11 @@ pub table Contradiction       | explanation: Str {
   upper_rate_unreachable      | "av_delay_ms plus atrial_refractory_ms must fit in the upper rate's interval"
   ventricle_always_refractory | "ventricular_refractory_ms must be shorter than the upper rate's interval"
   av_delay_all_blanked        | "crosstalk_blanking_ms must be shorter than av_delay_ms"
-  atrium_overblanked          | "far_field_blanking_ms must not outlast atrial_refractory_ms"
-  ventricle_overblanked       | "ventricular_blanking_ms must not outlast ventricular_refractory_ms"
-  noise_window_at_lower_rate  | "the longer of far_field_blanking_ms and ventricular_blanking_ms, plus noise_window_ms and av_delay_ms, must fit in the lower rate's interval"
-  noise_window_at_upper_rate  | "ventricular_blanking_ms plus noise_window_ms must fit in the upper rate's interval"
+  noise_window_at_lower_rate  | "ventricular_blanking_ms plus noise_window_ms and av_delay_ms must fit in the lower rate's interval"
+  atrium_overblanked          | "atrial_blanking_ms plus noise_window_ms must fit in atrial_refractory_ms"
+  ventricle_overblanked       | "ventricular_blanking_ms plus noise_window_ms must fit in ventricular_refractory_ms"
+  far_field_past_atrial       | "far_field_blanking_ms plus noise_window_ms must fit in atrial_refractory_ms"
+  far_field_past_ventricular  | "far_field_blanking_ms plus noise_window_ms must fit in ventricular_refractory_ms"
 }
 
 // These compare rates by multiplying, so they don't share the code's rounding.
@@ -98,14 +99,14 @@ pub spec fn Parameters.has(self, contradiction: Contradiction) -> Bool {
       not is_faster_than(@upper_rate_bpm, @av_delay_ms + @atrial_refractory_ms - 1)
     :ventricle_always_refractory => not is_faster_than(@upper_rate_bpm, @ventricular_refractory_ms)
     :av_delay_all_blanked => @crosstalk_blanking_ms >= @av_delay_ms
-    :atrium_overblanked => @far_field_blanking_ms > @atrial_refractory_ms
-    :ventricle_overblanked => @ventricular_blanking_ms > @ventricular_refractory_ms
-    :noise_window_at_lower_rate => is_slower_than(
-      @lower_rate_bpm,
-      max(@far_field_blanking_ms, @ventricular_blanking_ms) + @noise_window_ms + @av_delay_ms,
-    )
-    :noise_window_at_upper_rate =>
-      not is_faster_than(@upper_rate_bpm, @ventricular_blanking_ms + @noise_window_ms - 1)
+    :noise_window_at_lower_rate =>
+      is_slower_than(@lower_rate_bpm, @ventricular_blanking_ms + @noise_window_ms + @av_delay_ms)
+    :atrium_overblanked => @atrial_blanking_ms + @noise_window_ms > @atrial_refractory_ms
+    :ventricle_overblanked =>
+      @ventricular_blanking_ms + @noise_window_ms > @ventricular_refractory_ms
+    :far_field_past_atrial => @far_field_blanking_ms + @noise_window_ms > @atrial_refractory_ms
+    :far_field_past_ventricular =>
+      @far_field_blanking_ms + @noise_window_ms > @ventricular_refractory_ms
   }
 }
 
@@ -117,12 +118,17 @@ pub fn contradiction_in(given: Parameters) -> Contradiction? {
   claim if result is some(found) { given.has(found) } else { given.is_consistent() }
 
   upper_interval_ms = given.upper_interval_ms()
-  blanking_ms = max(given.far_field_blanking_ms, given.ventricular_blanking_ms)
+
+  // How long each kind of blanking can keep a noise window open.
+  atrial_ms = given.atrial_blanking_ms + given.noise_window_ms
+  far_field_ms = given.far_field_blanking_ms + given.noise_window_ms
+  ventricular_ms = given.ventricular_blanking_ms + given.noise_window_ms
+
   if given.lower_interval_ms() <= upper_interval_ms {
     :rates_crossed
   } else if given.mode_switch_rate_bpm <= given.upper_rate_bpm {
     :mode_switch_too_low
-  } else if not given.is_racing_interval(given.atrial_blanking_ms + given.noise_window_ms) {
+  } else if not given.is_racing_interval(atrial_ms) {
     :racing_unheard
   } else if given.av_delay_ms + given.atrial_refractory_ms > upper_interval_ms {
     :upper_rate_unreachable
@@ -130,14 +136,16 @@ pub fn contradiction_in(given: Parameters) -> Contradiction? {
     :ventricle_always_refractory
   } else if given.crosstalk_blanking_ms >= given.av_delay_ms {
     :av_delay_all_blanked
-  } else if given.far_field_blanking_ms > given.atrial_refractory_ms {
-    :atrium_overblanked
-  } else if given.ventricular_blanking_ms > given.ventricular_refractory_ms {
-    :ventricle_overblanked
-  } else if blanking_ms + given.noise_window_ms + given.av_delay_ms > given.lower_interval_ms() {
+  } else if ventricular_ms + given.av_delay_ms > given.lower_interval_ms() {
     :noise_window_at_lower_rate
-  } else if given.ventricular_blanking_ms + given.noise_window_ms > upper_interval_ms {
-    :noise_window_at_upper_rate
+  } else if atrial_ms > given.atrial_refractory_ms {
+    :atrium_overblanked
+  } else if ventricular_ms > given.ventricular_refractory_ms {
+    :ventricle_overblanked
+  } else if far_field_ms > given.atrial_refractory_ms {
+    :far_field_past_atrial
+  } else if far_field_ms > given.ventricular_refractory_ms {
+    :far_field_past_ventricular
   } else {
     none
   }

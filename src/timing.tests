@@ -33,34 +33,36 @@ test "each contradiction begins at an exact value" {
 
   expect judge(Changes { crosstalk_blanking_ms: 149 }) is none
   expect judge(Changes { crosstalk_blanking_ms: 150 }) == :av_delay_all_blanked
-
-  expect judge(Changes { far_field_blanking_ms: 150, atrial_refractory_ms: 150 }) is none
-  expect judge(Changes { far_field_blanking_ms: 151, atrial_refractory_ms: 150 })
-    == :atrium_overblanked
-
-  expect judge(Changes { ventricular_blanking_ms: 150, ventricular_refractory_ms: 150 }) is none
-  expect judge(Changes { ventricular_blanking_ms: 151, ventricular_refractory_ms: 150 })
-    == :ventricle_overblanked
 }
 
-test "the noise window after a ventricular beat may close just as a pace is due, and no later" {
-  fast = Changes { lower_rate_bpm: 150, upper_rate_bpm: 160, atrial_refractory_ms: 200 }
-  blanked = each(
-    Changes { ..fast, far_field_blanking_ms: 200 },
-    Changes { ..fast, ventricular_blanking_ms: 200 },
+test "the noise window after blanking may close just as a refractory period ends, and no later" {
+  (changes, contradiction) = each(
+    (Changes { atrial_blanking_ms: 200 }, Contradiction.atrium_overblanked),
+    (Changes { ventricular_blanking_ms: 200 }, Contradiction.ventricle_overblanked),
+    (
+      Changes { far_field_blanking_ms: 200, ventricular_refractory_ms: 300 },
+      Contradiction.far_field_past_atrial,
+    ),
+    (
+      Changes { far_field_blanking_ms: 200, atrial_refractory_ms: 300 },
+      Contradiction.far_field_past_ventricular,
+    ),
   )
-  expect judge(Changes { ..blanked, noise_window_ms: 50 }) is none
-  expect judge(Changes { ..blanked, noise_window_ms: 51 }) == :noise_window_at_lower_rate
+  expect judge(Changes { ..changes, noise_window_ms: 50 }) is none
+  expect judge(Changes { ..changes, noise_window_ms: 51 }) == contradiction
+}
 
-  fastest = Changes {
-    upper_rate_bpm: 210,
-    mode_switch_rate_bpm: 250,
-    atrial_refractory_ms: 100,
+test "the ventricle's noise window may close just as an atrial pace is due, and no later" {
+  blanked = Changes {
+    lower_rate_bpm: 150,
+    upper_rate_bpm: 160,
+    atrial_refractory_ms: 200,
     ventricular_blanking_ms: 200,
+    ventricular_refractory_ms: 300,
   }
 
-  expect judge(Changes { ..fastest, noise_window_ms: 86 }) is none
-  expect judge(Changes { ..fastest, noise_window_ms: 87 }) == :noise_window_at_upper_rate
+  expect judge(Changes { ..blanked, noise_window_ms: 50 }) is none
+  expect judge(Changes { ..blanked, noise_window_ms: 51 }) == :noise_window_at_lower_rate
 }
 
 test "changes are judged together" {
