@@ -996,3 +996,15 @@ test "a lone atrial beat is believed after a minute of a racing ventricle" {
     expect events_over(100) == "64020 AS, 64060 VS"
   })
 }
+
+test "a slow atrium ends a mode switch, though its beats come just after atrial paces" {
+  with_subscriber(() => {
+    tell("a", `{"type":"race","chamber":"atrium","interval_ms":300,"duration_ms":600000}`)
+    racing = events_over(10_000)
+    tell("a", `{"type":"race","chamber":"atrium","interval_ms":1160,"duration_ms":600000}`)
+    events = "{racing}, {events_over(60_000)}"
+    expect events.split(',').filter(event => event.contains("MS_")).join(",").trim()
+      == "2400 MS_ON, 14640 MS_OFF"
+    expect status().mode == :ddd
+  })
+}
