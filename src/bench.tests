@@ -29,6 +29,21 @@ test "at nominal settings, no atrium at or below the mode switch rate switches t
   }
 }
 
+test "at nominal settings, any slow atrium ends a switch for good, even if paces don't shift it" {
+  set_time_limit(120s)
+  av_block = each(false, true)
+  for interval_ms in 343..=2000 by 7 {
+    var bench = Bench(started: none)
+    bench.set_rhythm(Rhythm { av_block })
+    bench.disturb(:atrium, :race(300, 5000))
+    bench.run_until(5000)
+    bench.disturb(:atrium, :race(interval_ms, 30_000))
+    bench.run_until(35_000)
+    expect (interval_ms, bench.count(:mode_switch_on), bench.count(:mode_switch_off))
+      == (interval_ms, 1, 1)
+  }
+}
+
 test "an early beat after every normal one doesn't switch the mode" {
   var bench = Bench(started: none)
   bench.set_rhythm(Rhythm { sinus_interval_ms: 500 })

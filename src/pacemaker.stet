@@ -33,6 +33,7 @@ pub type Pacemaker {
   }
   claim if @settings.pacing_mode is not :ddd { @atrial_rate.score == 0 }
   claim @atrium.last_beat_ms <= @now_ms and @ventricle.last_beat_ms <= @now_ms
+  claim @atrial_rate.last_beat_ms <= @now_ms
   claim (@phase is :awaiting_atrium) == (@atrium.last_beat_ms <= @cycle_start_ms())
   claim max(latest_start_ms(@atrium), latest_start_ms(@ventricle)) <= @now_ms + 200
 
@@ -297,6 +298,27 @@ spec fn differs_by_doubt(disturbed: Pacemaker, quiet: Pacemaker) -> Bool {
     and disturbed.ventricle.blanked_until_ms == quiet.ventricle.blanked_until_ms
     and disturbed.ventricle.window_start_ms is some(start)
     and (quiet.ventricle.window_start_ms else start) <= start
+}
+
+// A fourth: while the mode stays the same, the score only rises for an atrial signal that's fast
+// when it's timed from the one before. So nothing that the pacemaker does makes a slow atrium fast.
+pub fn scores_only_fast_beats(start: Pacemaker, inputs: [(Pulses, Settings)]) -> Bool {
+  claim result
+
+  var pacemaker = copy start, last_signal_ms = start.now_ms
+  for (signals, next_settings) in inputs {
+    invariant pacemaker.atrial_rate.last_beat_ms <= last_signal_ms <= pacemaker.now_ms
+
+    if next_settings.pacing_mode != pacemaker.settings.pacing_mode { return true }
+    interval_ms = pacemaker.now_ms + 1 - last_signal_ms
+    is_fast = signals.atrium and interval_ms * pacemaker.settings.mode_switch_rate_bpm < 60_000
+    score_before = pacemaker.atrial_rate.score
+    _ = pacemaker.step(signals, next_settings)
+    if pacemaker.atrial_rate.score > score_before and not is_fast { return false }
+    if signals.atrium { last_signal_ms = pacemaker.now_ms }
+  }
+
+  true
 }
 
 // The atrium is paced one AV delay before the ventricle would be. But if the last cycle ended soon
