@@ -23,6 +23,8 @@ None.
 9. A `VX` never withholds or delays its cycle's ventricular pace.
 10. With steady settings and no noise, a steady rhythm whose beats come after the refractory period is
     never taken for noise, and blanking never holds a noise window open for good.
+11. While `pacing_mode` stays `ddd`, a pace between two slow atrial beats never makes the second
+    count as fast.
 
 ## Other rules
 
@@ -80,7 +82,8 @@ The mode switch:
   events are `MS_ON`, `MS_OFF` and `SET`.
 - Each `AS` or `AR` that's faster than the mode switch rate adds 1 to a score from 0 to 8. A slower
   one, or an `AP`, takes 1 off, except that a slow `AR` is ignored unless the mode is switched. The
-  mode switches to DDI at 8, and back at 0. Each is timed from the last `AS`, `AR` or `AP`.
+  mode switches to DDI at 8, and back at 0. Each `AS` or `AR` is timed from the last `AS` or `AR`, or
+  from the mode's start if there has been none since. Nothing is timed from an `AP`.
 - The switch to DDI is abrupt: it cancels a pace that was about to follow an atrial beat.
 - Rule 3 outranks the mode switch. A race whose every other beat lands in blanking looks half as
   fast, and is followed, within the upper rate. The `AB` events show it. For example, at the

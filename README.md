@@ -180,6 +180,8 @@ Of the pacemaker, for every millisecond, whatever its signals, mode and settings
   that signal.
 - The mode switches just when the score in NOTES.md says so. Only an `AS` or `AR` in `ddd` can switch
   it to `ddi`, and never one that's slow enough for the upper rate.
+- While `pacing_mode` stays the same, the score only rises for an atrial signal that's faster than the
+  mode switch rate, timed from the signal before it. So a pace never makes a slow beat count as fast.
 - The active settings change as a whole, at the beat that ends a cycle and at no other time. A new
   `pacing_mode` starts afresh, and no other change does.
 - Active settings have none of the contradictions above. So they leave room, before a chamber's next

@@ -45,7 +45,7 @@ pub data Model {
   av_delay_left: Int? = none,
   safety_window_left: Int = 0,
   owes_safety_pace: Bool = false,
-  since_scored: Int = 0,
+  since_own_beat: Int = 0,
   score: Int = 0,
   is_switched: Bool = false,
 }
@@ -54,7 +54,7 @@ pub data Model {
 pub fn Model.step(edit self, signals: Pulses, wanted: Parameters) -> List<Text> {
   @atrium.count_time()
   @ventricle.count_time()
-  @since_scored += 1
+  @since_own_beat += 1
   @av_delay_left = @av_delay_left.map(left => left - 1)
   @safety_window_left -= 1
 
@@ -145,7 +145,7 @@ fn Model.sense_atrium(edit self) -> Text {
   is_refractory = @has_atrium_beaten or @ventricle.since_beat < @active.atrial_refractory_ms
   code = "A" + @atrium.sense(is_refractory, @active)
   if code is "AS" | "AR" {
-    is_fast = @since_scored * @active.mode_switch_rate_bpm < 60_000
+    is_fast = replace(edit @since_own_beat, 0) * @active.mode_switch_rate_bpm < 60_000
     @add_to_score(if is_fast { 1 } else if code == "AR" and not @is_switched { 0 } else { -1 })
   }
 
@@ -160,7 +160,6 @@ fn Model.sense_atrium(edit self) -> Text {
 
 fn Model.add_to_score(edit self, points: Int) {
   if @active.pacing_mode is not :ddd { return }
-  @since_scored = 0
   @score = (@score + points).clamp(0, 8)
   if @score is 0 | 8 { @is_switched = @score == 8 }
 }
@@ -177,7 +176,7 @@ fn Model.start_afresh(edit self) {
   if not paces(@active, 'v') { @beat_atrium() }
   @beat_ventricle()
   @atrium.since_beat = 0
-  @since_scored = 0
+  @since_own_beat = 0
   @score = 0
   @is_switched = false
 }

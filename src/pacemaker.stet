@@ -386,7 +386,7 @@ fn Pacemaker.pace_atrium(edit self, beat_settings: Settings) {
 
   @atrium.record_beat(@now_ms, beat_settings.atrial_blanking_ms, beat_settings.noise_window_ms)
   @ventricle.blank(@now_ms, beat_settings.crosstalk_blanking_ms, beat_settings.noise_window_ms)
-  if @settings.pacing_mode is :ddd { @atrial_rate.count_pace(@now_ms) }
+  if @settings.pacing_mode is :ddd { @atrial_rate.count_pace() }
   if @settings.pacing_mode.paces_ventricle {
     @phase = if @settings.safety_pacing { :wary } else { :at_lower_rate }
   }

@@ -197,22 +197,22 @@ spec fn follows_pacing_rules(before: Pacemaker, tick: Tick, after: Pacemaker) ->
 
 // In DDD, an `AS` or `AR` that's faster than the mode switch rate adds 1 to a score from 0 to 8. A
 // slower one, or an `AP`, takes 1 off, except that a slow `AR` is ignored unless the mode is
-// switched. Each is timed from the last of those three.
-spec fn points_due(before: Pacemaker, tick: Tick) -> Int? {
+// switched. Each `AS` or `AR` is timed from the last of those two, or from the mode's start.
+spec fn points_due(before: Pacemaker, tick: Tick) -> Int {
   interval_ms = before.now_ms + 1 - before.atrial_rate.last_beat_ms
   is_fast = is_faster_than(before.settings.mode_switch_rate_bpm, interval_ms)
   match tick.atrial_signal {
-    _ if before.settings.pacing_mode is not :ddd => none
+    _ if before.settings.pacing_mode is not :ddd => 0
     _ if tick.paces.atrium => -1
     some(:believed | :refractory) if is_fast => 1
     some(:believed) => -1
     some(:refractory) => if before.atrial_rate.is_racing { -1 } else { 0 }
-    some(:noise | :blanked | :unsensed | :doubted) | none => none
+    some(:noise | :blanked | :unsensed | :doubted) | none => 0
   }
 }
 
 spec fn score_due(before: Pacemaker, tick: Tick) -> Int {
-  min(max(before.atrial_rate.score + (points_due(before, tick) else 0), 0), 8)
+  min(max(before.atrial_rate.score + points_due(before, tick), 0), 8)
 }
 
 // The mode switches to DDI at 8, and back at 0.
@@ -229,7 +229,8 @@ spec fn follows_mode_switch_rules(before: Pacemaker, tick: Tick, after: Pacemake
   (was, watch) = (before.atrial_rate, after.atrial_rate)
   is_fresh = is_new_mode(before, after)
   is_due = is_switch_due(before, tick)
-  is_timed_anew = is_fresh or points_due(before, tick) is not none
+  is_timed_anew = is_fresh
+    or (before.settings.pacing_mode is :ddd and tick.atrial_signal is some(:believed | :refractory))
 
   watch.score == (if is_fresh { 0 } else { score_due(before, tick) })
     and watch.last_beat_ms == (if is_timed_anew { after.now_ms } else { was.last_beat_ms })

@@ -9,7 +9,7 @@ const full_score = 8
 pub type Score = Int where 0 <= it <= full_score
 
 pub type RateWatch {
-  pub readonly last_beat_ms: Int,
+  pub readonly last_beat_ms: Int,  // the last of the atrium's own, and never a pace
   pub readonly score: Score = 0,
   pub readonly is_racing: Bool = false,
 }
@@ -20,21 +20,18 @@ pub fn RateWatch.new(now_ms: Int) -> RateWatch { RateWatch { last_beat_ms: now_m
 
 pub fn RateWatch.count_signal(edit self, now_ms: Int, is_refractory: Bool, settings: Settings) {
   is_fast = settings.is_racing_interval(now_ms - @last_beat_ms)
+  @last_beat_ms = now_ms
 
   // Blanking can hide one racing beat in every cycle, which makes the next one look slow. If that
   // canceled out the fast ones, the mode would never switch.
-  if is_refractory and not is_fast and not @is_racing {
-    @last_beat_ms = now_ms
-  } else {
-    @count(now_ms, is_fast)
-  }
+  if is_refractory and not is_fast and not @is_racing { return }
+  @count(is_fast)
 }
 
 // An atrium that needs pacing isn't racing.
-pub fn RateWatch.count_pace(edit self, now_ms: Int) { @count(now_ms, is_fast: false) }
+pub fn RateWatch.count_pace(edit self) { @count(is_fast: false) }
 
-fn RateWatch.count(edit self, now_ms: Int, is_fast: Bool) {
-  @last_beat_ms = now_ms
+fn RateWatch.count(edit self, is_fast: Bool) {
   @score = if is_fast { min(@score + 1, full_score) } else { max(@score - 1, 0) }
   if @score == full_score { @is_racing = true }
   if @score == 0 { @is_racing = false }
