@@ -618,6 +618,83 @@ test "temporary settings end within a minute of a pulled cable, whatever was on 
   })
 }
 
+// Hangs up afterward, or the observer might be dropped as silent before it's next used.
+fn has_temporary_settings() -> Bool {
+  is_held = status().temporary is not none
+  close("observer")
+  is_held
+}
+
+// Leaves a subscriber that holds temporary settings one noisy minute behind.
+fn connect_backlogged_holder() -> net.Conn {
+  socket = net.connect("127.0.0.1", 8090)
+  write(socket, concat([frame(subscribe), frame(`{"type":"temporary","lower_rate_bpm":100}`)]))
+  read_until_ok(socket, 0)
+  tell("b", dense_noise)
+  tell("b", advance_by(60_000))
+  socket
+}
+
+fn write(socket: net.Conn, bytes: [u8]) { expect Net.write(socket, bytes) is :sent }
+
+// Reads what has arrived, up to a limit, and fails the test if the connection has ended.
+fn read_some(socket: net.Conn, edit received: List<u8>, max_bytes: Int) {
+  expect Net.read_some(socket, edit received, max_bytes) is :ok(_)
+}
+
+// Closes the sending side, and reads until the server closes its own.
+fn hang_up(socket: net.Conn, edit received: List<u8>) {
+  Net.shutdown(socket)
+  loop {
+    outcome = Net.read(socket, edit received, 65_536)
+    if outcome is :closed { return }
+    expect outcome is :ok(_)
+  }
+}
+
+// Checks that a console which subscribed at 0 ms got every event, in order, and this many replies.
+fn expect_whole_stream(received: [u8], replies: Int) {
+  bodies = bodies_of(received)
+  events = events_in_order(bodies)
+  :counters(found) = json.decode<protocol.Message>(ask("observer", `{"type":"counters"}`))
+    else panic("expected counters")
+  expect events.size == found.counts.values().sum() and bodies.size == events.size + replies
+}
+
+const twenty_events_size = 1100
+
+test "a slow reader that pings keeps its temporary settings, and misses nothing" {
+  set_time_limit(120s)
+  with_server(() => {
+    socket = connect_backlogged_holder()
+    var received = List<u8>()
+    for second in 1..=150 {
+      wait(1s)
+      read_some(socket, edit received, twenty_events_size)
+      if second % 20 == 0 { write(socket, frame(ping)) }
+    }
+
+    expect has_temporary_settings()
+    hang_up(socket, edit received)
+    expect_whole_stream(received, replies: 7)
+  })
+}
+
+test "a console that reads nothing keeps its temporary settings for a minute after its last ping" {
+  with_server(() => {
+    socket = connect_backlogged_holder()
+    for _ in 0..4 {
+      wait(20s)
+      write(socket, frame(ping))
+    }
+
+    wait(50s)
+    expect has_temporary_settings()
+    wait(20s)
+    expect not has_temporary_settings()
+  })
+}
+
 test "a real clock runs by itself, and can't be advanced" {
   with_real_clock(() => {
     expect is_refused(ask("a", advance_by(1000)), "clock_is_real")
