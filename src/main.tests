@@ -695,6 +695,116 @@ test "a console that reads nothing keeps its temporary settings for a minute aft
   })
 }
 
+type Gap = Int where 1 <= it <= 59
+type RequestSize = Int where 40 <= it <= 4096
+type Flood = no_flood | by_another | by_itself
+
+// What a console does from one whole request to the next. A flood is more than a connection holds.
+data Round { gap_seconds: Gap, flood: Flood, size: RequestSize, sent_early: u8, read_size: u16? }
+
+type Rounds = List<Round> where it.size <= 6
+type Parting = catches_up | falls_silent | stalls_mid_frame | babbles
+
+test "a console is kept for just as long as it sends whole requests, whatever it reads" (
+  rounds: Rounds,
+  parting: Parting,
+) {
+  set_time_limit(120s)
+  with_server(() => {
+    socket = connect_holder()
+    var received = List<u8>(), asked_at = Clock.monotonic()
+    tell("noise", dense_noise)
+    for round in rounds {
+      text = if round.flood is :by_itself { advance_by(3500) } else { ping }
+      request = frame(text.pad_end(round.size))
+      split = min(Int(round.sent_early), request.size - 1)
+      write(socket, request[..split])
+      if round.flood is :by_another {
+        tell("b", advance_by(3500))
+        close("b")
+      }
+
+      read_some(socket, edit received, round.read_size else 0)
+      wait(asked_at + 1s * round.gap_seconds - Clock.monotonic())
+      expect has_temporary_settings()
+      write(socket, request[split..])
+      asked_at = Clock.monotonic()
+    }
+
+    if parting is :catches_up {
+      hang_up(socket, edit received)
+      expect not has_temporary_settings()
+      return expect_whole_stream(received, replies: 2 + rounds.size)
+    }
+
+    wait(asked_at + 59s - Clock.monotonic())
+    expect has_temporary_settings()
+    if parting is :stalls_mid_frame { write(socket, frame(ping)[..5]) }
+    if parting is :babbles { write(socket, concat([frame("hello"), frame(ping)])) }
+    wait(asked_at + 61s - Clock.monotonic())
+    expect not has_temporary_settings()
+  })
+}
+
+test "a console that reads on without a word is kept only while a reply is on its way to it" {
+  set_time_limit(120s)
+  with_server(() => {
+    socket = connect_backlogged_holder()
+    is_reply_due = each(false, true)
+    if is_reply_due { write(socket, frame(ping)) }
+    var received = List<u8>()
+    for _ in 0..(if is_reply_due { 130 } else { 59 }) {
+      wait(1s)
+      read_some(socket, edit received, twenty_events_size)
+    }
+
+    expect has_temporary_settings()
+    wait(if is_reply_due { 61s } else { 2s })
+    expect not has_temporary_settings()
+  })
+}
+
+test "requests that come before a bad frame are all answered, even from behind a stuck write" {
+  with_server(() => {
+    socket = connect_holder()
+    tell("b", dense_noise)
+    tell("b", advance_by(each(1, 5000)))
+    (bad, reason) = each(("hello", "not_json"), (ping.pad_end(4097), "too_long"))
+    write(socket, concat([frame(ping), frame(ping), frame(bad), frame(ping)]))
+    wait(1s)
+
+    var received = List<u8>()
+    hang_up(socket, edit received)
+    goodbye = frame("\{\"type\":\"goodbye\",\"reason\":\"{reason}\"}")
+    expect received.ends_with(goodbye)
+    expect_whole_stream(received[..received.size - goodbye.size], replies: 4)
+  })
+}
+
+test "a shutdown lets a subscriber that's behind catch up, and resets one that doesn't" {
+  with_server(() => {
+    socket = connect_holder()
+    tell("b", dense_noise)
+    tell("b", advance_by(5000))
+    is_in_time = each(true, false)
+    var received = List<u8>()
+    _ = tasks.all(
+      () => {
+        wait(if is_in_time { 1s } else { 5s })
+        while Net.read(socket, edit received, 65_536) is :ok(_) {}
+      },
+      () => send_sigterm(),
+    )
+
+    if is_in_time {
+      expect bodies_of(received).last() == `{"type":"goodbye","reason":"shutdown"}`
+      expect received.contains(`"at_ms":5000`)
+    } else {
+      expect not received.contains("goodbye")
+    }
+  })
+}
+
 test "a real clock runs by itself, and can't be advanced" {
   with_real_clock(() => {
     expect is_refused(ask("a", advance_by(1000)), "clock_is_real")
