@@ -25,6 +25,8 @@ None.
     never taken for noise, and blanking never holds a noise window open for good.
 11. While `pacing_mode` stays `ddd`, a pace between two slow atrial beats never makes the second
     count as fast.
+12. A console that sends a whole request at least once a minute keeps its connection and its temporary
+    settings, however little it reads, up to README.md's limit on the requests that may wait.
 
 ## Other rules
 
@@ -113,11 +115,14 @@ The heart:
 - Disturbances outlast the console that ordered them.
 
 Connections:
-- The minute of silence is real time, whatever the clock. Part of a frame doesn't count as a request.
-- A console that stops reading for a minute, while the server has more for it, is dropped too.
-- Events that are stuck on their way to a console don't lengthen its minute of silence. But the server
-  first waits for a stuck write if a reply is behind it, or if the console has sent anything since it
-  got stuck, even part of a frame or a half-close. Such a console keeps its temporary settings until
-  it has read nothing for a minute, or the write ends. For a slow reader that can be many minutes.
+- The minute of silence is real time, whatever the clock. Part of a frame doesn't count as a request,
+  and nor does a frame that isn't JSON, or anything after one.
+- A request that waits behind events counts from when it arrives, to within a tenth of a second. It's
+  only run once the replies before it, and the events that were being sent, have gone out.
+- Reading doesn't lengthen a console's minute, unless a reply is waiting to be sent to it. Then it's
+  only dropped once it has neither sent a request nor read for a minute, which for a slow reader can
+  be many minutes after its last request. The system shows a console's reading in steps that can be
+  hundreds of kilobytes, so a very slow one has to ping.
+- A console that's dropped while a write to it is stuck is reset, with no `goodbye`.
 - A console that subscribes again keeps its place in the events.
 - An unknown or repeated field is a `bad_request`. A setting that's `null` is left as it was.

@@ -65,10 +65,14 @@ A `chamber` is `atrium`, `ventricle` or `both`.
 A refused request changes nothing, and gets `{"type":"error","code":…,"message":…}`. The code is
 `bad_request`, `contradiction`, `temporary_in_use` or `clock_is_real`.
 
-**Send a request at least once a minute,** or the connection counts as dropped. A console that's slow
-to read can keep its temporary settings for longer than that, as NOTES.md explains. When the server
-ends a connection, it tries to send `{"type":"goodbye","reason":…}`, where the reason is `silent`,
-`too_long`, `not_json`, `full` or `shutdown`.
+**Send a whole request at least once a minute,** or the connection counts as dropped. A console that
+does so keeps its connection and its temporary settings, however little it reads. Its requests then
+wait their turn behind the events that it hasn't read. Up to 64 KB of frames may wait, which is 3,855
+of `{"type":"ping"}` or 15 of the largest. Any more aren't sure to count until it reads. While a reply
+is waiting behind events, reading keeps a console connected too, as NOTES.md explains.
+
+When the server ends a connection, it tries to send `{"type":"goodbye","reason":…}`, where the reason
+is `silent`, `too_long`, `not_json`, `full` or `shutdown`.
 
 ### Events
 
@@ -227,10 +231,11 @@ Of a connection (`src/session.stet`, `src/feed.stet`):
 - They hold for any signals. The heart, what requests do to it, and its wiring to the pacemaker are
   only tested.
 - They don't say that anything happens in time. It's only tested that a dead or silent connection is
-  noticed, so that its temporary settings end. The same goes for sending events between requests, and
-  for a real clock keeping the bench moving.
+  noticed, so that its temporary settings end, and that one which keeps sending requests isn't
+  dropped. The same goes for sending events between requests, and for a real clock keeping the bench
+  moving.
 - They begin with a parsed request, and end with the replies and events that are to be sent. JSON,
-  framing, the spelling of labels and modes, and the socket are only tested.
+  framing, the spelling of labels and modes, and writing to the socket (`src/link.stet`) are only tested.
 - It's only tested that all connections share one bench, and that what a request does to it is kept,
   just once, for the next request.
 - They don't cover a panic. It's only tested that a console's temporary settings end after one.
@@ -240,5 +245,5 @@ The tests also compare every event of random sessions with those of a second pac
 on every call, not proved: that a request's numbers are in range, and that no subscriber is sent an event
 that hasn't happened yet.
 
-`slow/silence.stet` checks the minute of silence on real sockets. It's too slow for
+`slow/silence.stet` checks the minute of silence, and slow readers, on real sockets. It's too slow for
 `stet test --scripts`, and its first lines say how to run it.

@@ -764,6 +764,39 @@ test "a console that reads on without a word is kept only while a reply is on it
   })
 }
 
+fn repeated(bytes: [u8], count: Size) -> List<u8> {
+  List.filled(count, copy bytes).flat_map(part => part)
+}
+
+test "64 KB of requests may wait behind events, and any more count only once the console reads" {
+  set_time_limit(120s)
+  with_server(() => {
+    socket = connect_holder()
+    tell("b", dense_noise)
+    tell("b", advance_by(5000))
+
+    // With the last of these, just 64 KB is waiting.
+    request = frame(ping.pad_end(each(30, 4094)))
+    count = (64 << 10) / request.size
+    write(socket, repeated(request, count - 1))
+    wait(50s)
+    write(socket, request)
+    wait(50s)
+    write(socket, repeated(frame(ping.pad_end(4096)), 8))
+    wait(9s)
+    expect has_temporary_settings()
+
+    if each(true, false) {
+      var received = List<u8>()
+      hang_up(socket, edit received)
+      expect_whole_stream(received, replies: 2 + count + 8)
+    } else {
+      wait(2s)
+      expect not has_temporary_settings()
+    }
+  })
+}
+
 test "requests that come before a bad frame are all answered, even from behind a stuck write" {
   with_server(() => {
     socket = connect_holder()

@@ -1,20 +1,19 @@
 // Handles one console's connection: it answers each request, and sends events to a subscriber.
 import net
-import tasks
 import server/listener { Connection, EndReason }
 import ./bench { Bench }
 import ./commands
 import ./event_log { EventLog }
 import ./feed { Feed }
+import ./link { Link }
 import ./programs { ConsoleId, Programs }
-import ./protocol { Goodbye, GoodbyeReason, Message, header_size, max_request_size }
+import ./protocol { Goodbye, GoodbyeReason, Message }
 import ./shared_bench { events_added }
 
 const max_batch_size = 256
-const max_silence = 60s
 
 pub const options: listener.Options = listener.Options {
-  // A session times silence itself, since the listener allows more to a console that's reading.
+  // A link times silence itself, since the listener allows more to a console that's reading.
   idle_timeout: forever,
   shutdown_timeout: 4s,
   files_per_connection: 0,
@@ -50,48 +49,34 @@ pub fn handle_connection(edit connection: Connection) fails EndReason {
   claim never uses Feed.subscribe except [answer]
   claim never uses Feed.unsubscribe except [answer]
 
+  // Nothing is sent around the link, which may be holding earlier frames back.
+  claim never uses Connection.send except [Link.flush, Link.wait_for_input_or]
+
   session = Session { console: shared_bench.change(bench => bench.new_console_id()) }
-  var feed = Feed(), silence_deadline = Clock.monotonic() + max_silence
+  var feed = Feed(), link = Link()
   loop {
-    connection.mark_idle()
-    woken_by = connection.wait_for_more_input_or(
-      events_added,
-      silence_deadline - Clock.monotonic(),
-      () => is_behind(feed),
-    )
-    if woken_by is :input and take_frame(edit connection) is some(body) {
+    link.wait_for_input_or(edit connection, events_added, () => is_behind(feed))
+    if link.take_frame(edit connection) is some(body) {
       // The client may be speaking some other protocol, so nothing more that it sends is run.
-      if not protocol.is_json(body) { return connection.send(goodbye(:not_json)) }
-      answer(edit connection, edit feed, session.console, body)
-      silence_deadline = Clock.monotonic() + max_silence
+      if not protocol.is_json(body) {
+        link.send(edit connection, goodbye(:not_json))
+        return link.flush(edit connection)
+      }
+
+      answer(edit connection, edit link, edit feed, session.console, body)
+      link.mark_answered()
     }
 
     // A pulled cable closes nothing, so silence has to count as a dropped connection. But a request
     // that was sent in time may take more reads to find.
-    if Clock.monotonic() >= silence_deadline {
+    if link.is_minute_up() {
       if has_unread_input(connection.socket) { continue }
       fail :idle
     }
 
-    // A write to such a console can get stuck, and mustn't put that off. So none is left held back
-    // for the next wait to make.
     if is_behind(feed) {
-      socket = connection.socket
-      tasks.cancel_when(
-        () => {
-          send_events(edit connection, edit feed, end_of_log())
-          connection.flush()
-        },
-        () => wait_for_silence(socket, silence_deadline),
-      )
+      send_events(edit connection, edit link, edit feed, end_of_log())
     }
-  }
-}
-
-// Returns at the deadline, unless the console has sent something that's still to be read.
-fn wait_for_silence(socket: net.ConnId, deadline: MonotonicTime) {
-  if tasks.sleep(deadline - Clock.monotonic()) is :woke and has_unread_input(socket) {
-    _ = tasks.sleep(forever)
   }
 }
 
@@ -101,26 +86,22 @@ fn is_behind(feed: Feed) -> Bool { feed.next_seq is some(seq) and seq < end_of_l
 
 fn end_of_log() -> Int { shared_bench.read(bench => bench.log.end_seq) }
 
-// Consumes the next frame and returns its body, if all of it has arrived.
-fn take_frame(edit connection: Connection) -> List<u8>? fails EndReason {
-  size = try connection.buffered().be16(0)
-  if size > max_request_size { fail :too_long }
-  end = header_size + Int(size)
-  body = copy (try connection.buffered().slice(header_size, end))
-  connection.skip(end)
-  body
-}
-
 // The reply follows all the events that happened before it, and comes before any later one.
-fn answer(edit connection: Connection, edit feed: Feed, console: ConsoleId, body: [u8]) {
+fn answer(
+  edit connection: Connection,
+  edit link: Link,
+  edit feed: Feed,
+  console: ConsoleId,
+  body: [u8],
+) {
   // The last thing sent is the command's own reply, after the events up to the command's end.
   claim if succeeds { send_events returned _ }
   claim if succeeds and protocol.parse_request(body) succeeds {
     any commands.run(bench, _, request) returned reply {
       request == protocol.parse_request(body)
-        and last send_events(_, _, end_seq) returned _
+        and last send_events(_, _, _, end_seq) returned _
         and end_seq == bench.log.end_seq
-        and last Connection.send(_, bytes) returned _
+        and last Link.send(_, _, bytes) returned _
         and bytes == reply.framed()
     }
   }
@@ -131,7 +112,7 @@ fn answer(edit connection: Connection, edit feed: Feed, console: ConsoleId, body
   }
 
   claim shared_bench.change.calls.size <= 1
-  claim if succeeds { Connection.send.calls.size == Feed.tell.calls.size + 1 }
+  claim if succeeds { Link.send.calls.size == Feed.tell.calls.size + 1 }
 
   // A subscription begins and ends just when the console asks.
   claim if succeeds and protocol.parse_request(body) returns :subscribe {
@@ -147,8 +128,8 @@ fn answer(edit connection: Connection, edit feed: Feed, console: ConsoleId, body
   claim before Feed.unsubscribe(_) { last protocol.parse_request(body) returned :unsubscribe }
 
   request = protocol.parse_request(body) catch refusal {
-    send_events(edit connection, edit feed, end_of_log())
-    return connection.send(Message.error(refusal).framed())
+    send_events(edit connection, edit link, edit feed, end_of_log())
+    return link.send(edit connection, Message.error(refusal).framed())
   }
 
   (reply, end_seq) = shared_bench.change(bench => {
@@ -157,33 +138,33 @@ fn answer(edit connection: Connection, edit feed: Feed, console: ConsoleId, body
     (commands.run(edit bench, console, request), bench.log.end_seq)
   })
 
-  send_events(edit connection, edit feed, end_seq)
+  send_events(edit connection, edit link, edit feed, end_seq)
   if request is :subscribe { feed.subscribe(end_seq) }
   if request is :unsubscribe { feed.unsubscribe() }
-  connection.send(reply.framed())
+  link.send(edit connection, reply.framed())
 }
 
 // Sends a subscriber what it hasn't been told of the events before `end_seq`.
-fn send_events(edit connection: Connection, edit feed: Feed, end_seq: Int) {
+fn send_events(edit connection: Connection, edit link: Link, edit feed: Feed, end_seq: Int) {
   claim if succeeds {
     feed.next_seq == (old feed.next_seq).map(seq => max(seq, end_seq))
   }
 
   // What's read from the log is told once, and what's told is sent once, before anything else is.
   claim before Feed.tell(_, batch) { last EventLog.read returned read and read == batch }
-  claim before Connection.send(_, bytes) {
-    Connection.send.calls.size + 1 == Feed.tell.calls.size
+  claim before Link.send(_, _, bytes) {
+    Link.send.calls.size + 1 == Feed.tell.calls.size
       and last Feed.tell returned messages
       and bytes == frames_of(messages)
   }
 
   claim if succeeds {
-    Connection.send.calls.size == Feed.tell.calls.size and Connection.send never failed
+    Link.send.calls.size == Feed.tell.calls.size and Link.send never failed
   }
 
   while feed.next_seq is some(seq) and seq < end_seq {
     batch = shared_bench.read(bench => bench.log.read(seq, end_seq, max_batch_size))
-    connection.send(frames_of(feed.tell(batch)))
+    link.send(edit connection, frames_of(feed.tell(batch)))
   }
 }
 

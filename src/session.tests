@@ -1,4 +1,5 @@
 import sim
+import tasks
 import ./shared_bench { Shared }
 import ./timing { Changes }
 
