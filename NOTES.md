@@ -16,7 +16,8 @@ None.
 4. Contradictory settings never take effect, and a refused change alters nothing.
 5. Settings change all together, and only between beats, which means the instant after the beat that
    ends a cycle. So a new upper rate that has been accepted doesn't govern the cycle that's running.
-6. Temporary settings never outlast the console that made them, and never become permanent.
+6. Temporary settings never outlast the console that made them, and never become permanent. They're
+   free by the time that the server has closed its side of the connection.
 7. A console gets events in order, and never misses one without being told.
 8. The pacemaker never paces a chamber that the active mode doesn't pace, and a signal in a chamber
    that it doesn't sense changes nothing that it does.

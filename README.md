@@ -71,6 +71,10 @@ wait their turn behind the events that it hasn't read. Up to 64 KB of frames may
 of `{"type":"ping"}` or 15 of the largest. Any more aren't sure to count until it reads. While a reply
 is waiting behind events, reading keeps a console connected too, as NOTES.md explains.
 
+**Once the server has closed its side of a connection, that console's temporary settings are free.**
+They may not be yet just after a hang-up, so a new console could be refused. A test must either
+`revert` first, or close its sending side and read until the server closes.
+
 When the server ends a connection, it tries to send `{"type":"goodbye","reason":…}`, where the reason
 is `silent`, `too_long`, `not_json`, `full` or `shutdown`.
 

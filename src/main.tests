@@ -838,6 +838,32 @@ test "a shutdown lets a subscriber that's behind catch up, and resets one that d
   })
 }
 
+test "temporary settings are free as soon as the server has closed, however the connection ended" {
+  with_server(() => {
+    socket = connect_holder()
+    expect has_temporary_settings()
+    if each(false, true) {
+      tell("b", dense_noise)
+      tell("b", advance_by(5000))
+    }
+
+    ending = each(Ending.all)
+    if ending is :hangs_up_mid_frame | :stalls_mid_frame { write(socket, frame(ping)[..5]) }
+    if ending is :reverts { write(socket, frame(`{"type":"revert"}`)) }
+    if ending is :babbles { write(socket, frame(each("hello", ping.pad_end(4097)))) }
+    if ending is :reverts | :hangs_up | :hangs_up_mid_frame { Net.shutdown(socket) }
+    if ending is :falls_silent | :stalls_mid_frame { wait(59s) }
+
+    // The next console has connected already, so that its request takes no time to arrive.
+    next = net.connect("127.0.0.1", 8090)
+    var received = List<u8>(), reply = List<u8>()
+    while Net.read(socket, edit received, 65_536) is :ok(_) {}
+    write(next, frame(temporary_90))
+    hang_up(next, edit reply)
+    expect reply.contains(`{"type":"ok"`)
+  })
+}
+
 test "a real clock runs by itself, and can't be advanced" {
   with_real_clock(() => {
     expect is_refused(ask("a", advance_by(1000)), "clock_is_real")

@@ -41,6 +41,10 @@ pub fn handle_connection(edit connection: Connection) fails EndReason {
     and last release(released) returned _
     and released == console
 
+  // The connection is only closed after that, by the listener.
+  claim never uses Net.close
+  claim never uses Net.shutdown
+
   claim never uses commands.run except [answer]
 
   // It has one feed, which only moves where that's proved to be right.

@@ -87,8 +87,19 @@ fn hold_temporary_settings(port: net.Port, edit watcher: Client) {
   check(watcher.wait_for("VP") - changed_ms == 600, "pacing at the temporary rate")
 }
 
+// A console that hangs up and waits for the server's close leaves the way clear for the next.
+fn check_reconnecting(port: net.Port) {
+  for _ in 0..1000 {
+    var client = Client(port), rest = List<u8>()
+    _ = client.tell(`{"type":"temporary","lower_rate_bpm":80}`)
+    Net.shutdown(client.socket)
+    check(Net.read(client.socket, edit rest, 1) is :closed, "the server to close its side")
+  }
+}
+
 fn main() {
   port = settings.port("PORT") else panic("PORT isn't set")
   with_server(port, "manual", () => check_largest_advance(port))
+  with_server(port, "manual", () => check_reconnecting(port))
   with_server(port, "real", () => check_dropped_connection(port))
 }
