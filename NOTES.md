@@ -44,8 +44,8 @@ The pacemaker:
   is paced when that wait is up, unless a `VX` brings the pace forward.
 - A noise window that's open when blanking begins starts again when the blanking ends. So steady
   noise passes for one beat at most, and is then paced through, though it hides real beats too.
-- That goes for crosstalk blanking too. So after a `VR` that comes just before an `AP`, the next
-  ventricular beat can be `VN`, though it's past the refractory period.
+- An `AP` starts the ventricle's open noise window again in that way. So after a `VR` that comes just
+  before one, the next ventricular beat can be `VN`, though it's past the refractory period.
 - Pulses that are a whole noise window apart or more can't be told from beats, so they may stop the
   pacing. At the starting settings, ventricular noise every 50 ms leaves a blocked heart unpaced for
   as long as it lasts.

@@ -1,5 +1,8 @@
 # Reviews
 
+Each says what was true of the commit that it names. Both bugs below have since been fixed, and the
+owner has settled the other points. README.md and NOTES.md say what holds today.
+
 ## 2027-01-09, of b93d210
 
 One small bug. Nothing broke the upper rate, the lower rate, blanking or the revert.
