@@ -239,7 +239,7 @@ Of a connection (`src/session.stet`, `src/feed.stet`):
   dropped. The same goes for sending events between requests, and for a real clock keeping the bench
   moving.
 - They begin with a parsed request, and end with the replies and events that are to be sent. JSON,
-  framing, the spelling of labels and modes, and writing to the socket (`src/link.stet`) are only tested.
+  framing, the spelling of labels and modes, and the socket (`src/link.stet`) are only tested.
 - It's only tested that all connections share one bench, and that what a request does to it is kept,
   just once, for the next request.
 - They don't cover a panic. It's only tested that a console's temporary settings end after one.
