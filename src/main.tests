@@ -7,49 +7,17 @@ import server/scenarios { checkpoint, close, send_sigterm, wait, write_bytes, wr
 import ./events { Label }
 import ./protocol { frame }
 import ./timing { Parameters, nominal }
+import ./scenes/helpers {
+  advance_by, ask, bodies_of, counters, dense_noise, events_in_order, events_over,
+  has_temporary_settings, is_refused, ok, ping, receive, send, send_bytes, status, subscribe, tell,
+  temporary_90, with_real_clock, with_server, with_subscriber,
+}
+import ./scenes/socket_helpers {
+  Ending, connect_backlogged_holder, connect_holder, expect_whole_stream, hang_up, read_some,
+  read_until_ok, write,
+}
 
 with scenarios
-
-const ok = `{"type":"ok","at_ms":0}`
-const ping = `{"type":"ping"}`
-
-fn with_server(scenario: fn()) {
-  scenarios.run(main, settings: ["--listen", "127.0.0.1:8090", "--clock", "manual"], scenario)
-}
-
-fn with_real_clock(scenario: fn()) {
-  scenarios.run(main, settings: ["--listen", "127.0.0.1:8090"], scenario)
-}
-
-fn bodies_of(frames: [u8]) -> List<Text> {
-  var bodies = List<Text>(), rest = frames
-  while not rest.is_empty() {
-    end = 2 + Size(rest.be16(0) else panic("a header was cut off"))
-    bodies.push(rest[2..end].utf8_lossy())
-    rest = rest[end..]
-  }
-
-  bodies
-}
-
-// Writes on the named connection, which stays open, and returns the frames that come back.
-fn send_bytes(console: Str, bytes: [u8]) -> List<Text> {
-  bodies_of(write_bytes(console, bytes, 200ms).bytes())
-}
-
-fn send(console: Str, request: Str) -> List<Text> { send_bytes(console, frame(request)) }
-
-fn receive(console: Str) -> List<Text> { send_bytes(console, []) }
-
-// Sends a request whose reply is all that should come back.
-fn ask(console: Str, request: Str) -> Text {
-  [reply] = send(console, request) else panic("expected exactly one frame")
-  reply
-}
-
-fn is_refused(reply: Str, code: Str) -> Bool {
-  reply.starts_with("\{\"type\":\"error\",\"code\":\"{code}\"")
-}
 
 test "a frame is answered once it's whole, however it's split" {
   with_server(() => {
@@ -104,24 +72,6 @@ test "a shutdown doesn't wait for an idle console" {
     expect since.exit_codes() == [0]
     expect receive("a") == [`{"type":"goodbye","reason":"shutdown"}`]
   })
-}
-
-// Sends a request that has to be accepted.
-fn tell(console: Str, request: Str) { expect ask(console, request).starts_with(`{"type":"ok"`) }
-
-fn advance_by(duration_ms: Int) -> Text { "\{\"type\":\"advance\",\"duration_ms\":{duration_ms}}" }
-
-fn status() -> protocol.Status {
-  :status(found) = json.decode<protocol.Message>(ask("observer", `{"type":"status"}`))
-    else panic("expected a status")
-  found
-}
-
-// Returns the counters that aren't zero, as in "AS=2 VS=1".
-fn counters() -> Text {
-  :counters(found) = json.decode<protocol.Message>(ask("observer", `{"type":"counters"}`))
-    else panic("expected counters")
-  found.counts.filter_map((code, n) => if n > 0 { "{code}={n}" } else { none }).join(" ")
 }
 
 test "a healthy heart isn't paced, and the counters can be cleared" {
@@ -276,10 +226,6 @@ test "of two programs that contradict each other and arrive at once, only one is
   })
 }
 
-const temporary_90 = `{"type":"temporary","lower_rate_bpm":90}`
-
-type Ending = reverts | hangs_up | hangs_up_mid_frame | falls_silent | stalls_mid_frame | babbles
-
 test "temporary settings revert at the next beat, however their console leaves" {
   with_server(() => {
     tell("a", `{"type":"program","av_delay_ms":200}`)
@@ -359,8 +305,6 @@ test "of several consoles that ask for temporary settings at once, one gets them
   })
 }
 
-const subscribe = `{"type":"subscribe"}`
-
 test "a subscriber gets the events since it subscribed, before the reply that they precede" {
   with_server(() => {
     tell("a", advance_by(800))
@@ -377,27 +321,6 @@ test "a subscriber gets the events since it subscribed, before the reply that th
     expect send("a", advance_by(140)).size == 2
     expect receive("b").is_empty()
   })
-}
-
-// Checks that each event is the next one, and that each reply comes just after the events up to its
-// time. Returns the events.
-fn events_in_order(bodies: [Text]) -> List<protocol.Marker> {
-  var events = List<protocol.Marker>(), replied_ms = 0
-  for body in bodies {
-    match json.decode<protocol.Message>(body) {
-      :event(marker) => {
-        expect marker.seq == events.size and marker.at_ms > replied_ms
-        events.push(marker)
-      }
-      :ok(done) => {
-        replied_ms = done.at_ms
-        expect events.all(marker => marker.at_ms <= replied_ms)
-      }
-      else => panic("expected only events and replies")
-    }
-  }
-
-  events
 }
 
 test "subscribers that advance at once all get the same events, which add up to the counters" {
@@ -458,8 +381,6 @@ test "being sent events doesn't keep a silent console's temporary settings" {
     expect status().temporary is none
   })
 }
-
-const dense_noise = `{"type":"noise","chamber":"both","interval_ms":5,"duration_ms":9000000}`
 
 test "a subscriber that stops reading delays nobody, and is told how many events it missed" {
   set_time_limit(120s)
@@ -538,21 +459,6 @@ test "a minute of silence ends temporary settings, even if the cable is pulled i
   })
 }
 
-// The scene's own connections can't write without reading, so this opens one that can.
-fn connect_holder() -> net.Conn {
-  socket = net.connect("127.0.0.1", 8090)
-  expect Net.write(socket, concat([frame(subscribe), frame(temporary_90)])) is :sent
-  socket
-}
-
-// Reads up to the reply that has this time, and fails the test if the connection ends first.
-fn read_until_ok(socket: net.Conn, at_ms: Int) {
-  var received = List<u8>()
-  while not received.ends_with("\{\"type\":\"ok\",\"at_ms\":{at_ms}}") {
-    expect Net.read(socket, edit received, 65_536) is :ok(_)
-  }
-}
-
 test "a request that's sent in time counts, even if the server is too stuck writing to read it" {
   set_time_limit(120s)
   with_server(() => {
@@ -616,49 +522,6 @@ test "temporary settings end within a minute of a pulled cable, whatever was on 
     wait(pulled_at + 61s - Clock.monotonic())
     expect status().temporary is none
   })
-}
-
-// Hangs up afterward, or the observer might be dropped as silent before it's next used.
-fn has_temporary_settings() -> Bool {
-  is_held = status().temporary is not none
-  close("observer")
-  is_held
-}
-
-// Leaves a subscriber that holds temporary settings one noisy minute behind.
-fn connect_backlogged_holder() -> net.Conn {
-  socket = net.connect("127.0.0.1", 8090)
-  write(socket, concat([frame(subscribe), frame(`{"type":"temporary","lower_rate_bpm":100}`)]))
-  read_until_ok(socket, 0)
-  tell("b", dense_noise)
-  tell("b", advance_by(60_000))
-  socket
-}
-
-fn write(socket: net.Conn, bytes: [u8]) { expect Net.write(socket, bytes) is :sent }
-
-// Reads what has arrived, up to a limit, and fails the test if the connection has ended.
-fn read_some(socket: net.Conn, edit received: List<u8>, max_bytes: Int) {
-  expect Net.read_some(socket, edit received, max_bytes) is :ok(_)
-}
-
-// Closes the sending side, and reads until the server closes its own.
-fn hang_up(socket: net.Conn, edit received: List<u8>) {
-  Net.shutdown(socket)
-  loop {
-    outcome = Net.read(socket, edit received, 65_536)
-    if outcome is :closed { return }
-    expect outcome is :ok(_)
-  }
-}
-
-// Checks that a console which subscribed at 0 ms got every event, in order, and this many replies.
-fn expect_whole_stream(received: [u8], replies: Int) {
-  bodies = bodies_of(received)
-  events = events_in_order(bodies)
-  :counters(found) = json.decode<protocol.Message>(ask("observer", `{"type":"counters"}`))
-    else panic("expected counters")
-  expect events.size == found.counts.values().sum() and bodies.size == events.size + replies
 }
 
 const twenty_events_size = 1100
@@ -914,24 +777,6 @@ test "a shutdown says goodbye to a subscriber that's busy with events" {
 fn program_mode(mode: Str) -> Text { "\{\"type\":\"program\",\"pacing_mode\":\"{mode}\"}" }
 
 const block = `{"type":"set_heart","av_block":true}`
-
-// Runs a scene in which console "a" has subscribed.
-fn with_subscriber(scenario: fn()) {
-  with_server(() => {
-    tell("a", subscribe)
-    scenario()
-  })
-}
-
-// Has console "a" advance the clock, and returns its events, as in "850 AP, 1000 VP".
-fn events_over(duration_ms: Int) -> Text {
-  send("a", advance_by(duration_ms))
-    .filter_map(body => match json.decode<protocol.Message>(body) {
-      :event(marker) => "{marker.at_ms} {marker.label}"
-      else => none
-    })
-    .join(", ")
-}
 
 test "ddi paces a blocked heart at the lower rate" {
   with_subscriber(() => {
