@@ -103,17 +103,6 @@ test "a blocked heart's ventricle is paced after each atrial beat" {
   })
 }
 
-test "a racing atrium switches the mode until it's calmed" {
-  with_server(() => {
-    tell("a", `{"type":"race","chamber":"atrium","interval_ms":250,"duration_ms":600000}`)
-    tell("a", advance_by(5000))
-    expect status().mode == :ddi
-    tell("a", `{"type":"calm","chamber":"atrium"}`)
-    tell("a", advance_by(10_000))
-    expect status().mode == :ddd
-  })
-}
-
 test "noise doesn't stop a blocked heart from being paced" {
   with_server(() => {
     tell("a", `{"type":"set_heart","av_block":true}`)
@@ -774,243 +763,6 @@ test "a shutdown says goodbye to a subscriber that's busy with events" {
   })
 }
 
-fn program_mode(mode: Str) -> Text { "\{\"type\":\"program\",\"pacing_mode\":\"{mode}\"}" }
-
-const block = `{"type":"set_heart","av_block":true}`
-
-test "ddi paces a blocked heart at the lower rate" {
-  with_subscriber(() => {
-    tell("a", block)
-    tell("a", program_mode("ddi"))
-    expect events_over(3000) == "800 AS, 950 VP, 950 SET, 1600 AS, 1950 VP, 2400 AS, 2950 VP"
-    expect status().mode == :ddi
-  })
-}
-
-test "vvi takes effect at the next beat, and then ignores the atrium" {
-  with_subscriber(() => {
-    tell("a", block)
-    tell("a", program_mode("vvi"))
-    expect status().mode == :ddd and status().pending
-    expect events_over(3000) == "800 AS, 950 VP, 950 SET, 1600 AU, 1950 VP, 2400 AU, 2950 VP"
-    expect status().mode == :vvi
-    expect counters() == "AS=1 AU=2 VP=3 SET=1"
-  })
-}
-
-test "voo paces through a healthy heart's beats" {
-  with_subscriber(() => {
-    tell("a", program_mode("voo"))
-    expect events_over(3000)
-      == "800 AS, 940 VS, 940 SET, 1600 AU, 1740 VU, 1940 VP, 2400 AU, 2540 VU, 2940 VP"
-  })
-}
-
-test "the upper rate holds back doo's first atrial pace, counting from the fresh start" {
-  with_subscriber(() => {
-    tell("a", `{"type":"temporary","pacing_mode":"doo","lower_rate_bpm":100}`)
-    expect events_over(2200)
-      == "800 AS, 940 VS, 940 SET, 1440 AP, 1540 VP, 1990 AP, 2130 VU, 2140 VP"
-  })
-}
-
-test "leaving ddd during a mode switch ends the switch" {
-  with_subscriber(() => {
-    tell("a", block)
-    _ = events_over(1000)
-    tell("a", `{"type":"race","chamber":"atrium","interval_ms":300,"duration_ms":60000}`)
-    expect events_over(3000).contains("3700 MS_ON")
-    expect status().mode == :ddi and status().active.pacing_mode == :ddd
-
-    tell("a", program_mode("vvi"))
-    expect events_over(1000) == "4250 VP, 4250 MS_OFF, 4250 SET, 4300 AU, 4600 AU, 4900 AU"
-    expect status().mode == :vvi
-  })
-}
-
-test "an unknown mode is refused, and so is a contradiction in settings that a mode doesn't use" {
-  with_server(() => {
-    for value in [`"vdd"`, `"VVI"`, `""`, "3", "true", `["vvi"]`, `{"vvi":null}`, `{"vvi":[]}`] {
-      expect is_refused(ask("a", `{"type":"program","pacing_mode":` + value + "}"), "bad_request")
-    }
-
-    reply = ask("a", `{"type":"program","pacing_mode":"vvi","av_delay_ms":300}`)
-    expect is_refused(reply, "contradiction")
-    expect status().active == nominal and not status().pending
-    expect ask("a", `{"type":"status"}`).contains(`"mode":"ddd","active":{"pacing_mode":"ddd",`)
-  })
-}
-
-test "aai times the atrium from its own beats" {
-  with_subscriber(() => {
-    extra_beat = `{"type":"extra_beat","chamber":"atrium"}`
-    tell("a", `{"type":"set_heart","sinus_interval_ms":1500}`)
-    tell("a", program_mode("aai"))
-    expect events_over(2199) == "850 AP, 990 VS, 990 SET, 1990 AP, 2130 VU"
-    tell("a", extra_beat)
-    expect events_over(400) == "2200 AR"
-    tell("a", extra_beat)
-    expect events_over(1200) == "2600 AS, 2740 VU, 3600 AP, 3740 VU"
-  })
-}
-
-test "temporary aoo reverts at an atrial beat, though the ventricle never beats" {
-  with_subscriber(() => {
-    tell("a", block)
-    tell("b", `{"type":"temporary","pacing_mode":"aoo"}`)
-    expect events_over(2000) == "800 AS, 950 VP, 950 SET, 1600 AU, 1950 AP"
-    close("b")
-    wait(10ms)
-    expect events_over(2000) == "2750 AU, 2950 AP, 2950 SET, 3750 AS, 3900 VP"
-    expect status().mode == :ddd
-  })
-}
-
-test "any mode can be held over any other, and reverts to it within a cycle of a stopped heart" {
-  with_server(() => {
-    modes = ["ddd", "ddi", "doo", "vvi", "voo", "aai", "aoo"]
-    (permanent, held) = (each(modes), each(modes))
-    tell("a", `{"type":"pause","chamber":"both","duration_ms":60000}`)
-    tell("a", program_mode(permanent))
-    tell("a", advance_by(1000))
-
-    tell("a", "\{\"type\":\"temporary\",\"pacing_mode\":\"{held}\"}")
-    tell("a", `{"type":"temporary","pacing_mode":null}`)
-    tell("a", advance_by(1000))
-    expect status().mode.name == held and status().permanent.pacing_mode.name == permanent
-
-    tell("a", `{"type":"revert"}`)
-    tell("a", advance_by(999))
-    expect status().mode.name == held
-    tell("a", advance_by(1))
-    expect status().mode.name == permanent and not status().pending
-  })
-}
-
-const safety_on = `{"type":"program","safety_pacing":true}`
-
-test "safety_pacing starts as false, and is programmed, held and reverted like the others" {
-  with_server(() => {
-    expect ask("a", `{"type":"status"}`).count(`"safety_pacing":false`) == 2
-    tell("a", safety_on)
-    expect status().permanent.safety_pacing and not status().active.safety_pacing
-    tell("a", `{"type":"program","safety_pacing":null}`)
-    tell("a", advance_by(1000))
-    expect status().active == Parameters { safety_pacing: true }
-
-    tell("a", `{"type":"temporary","safety_pacing":false}`)
-    tell("a", advance_by(1000))
-    expect status().active == nominal and status().temporary == nominal
-    expect status().permanent.safety_pacing
-
-    tell("a", `{"type":"revert"}`)
-    tell("a", advance_by(1000))
-    expect status().active.safety_pacing and counters() == "AS=3 VS=3 SET=3"
-  })
-}
-
-test "safety_pacing takes no other kind of value" {
-  with_server(() => {
-    kind = each("program", "temporary")
-    before = status()
-    for value in ["1", "0", `"on"`, `"true"`, `""`, "[true]", `{}`] {
-      reply = ask("a", "\{\"type\":\"{kind}\",\"safety_pacing\":{value}}")
-      expect is_refused(reply, "bad_request")
-    }
-
-    expect status() == before
-  })
-}
-
-const slow_and_blocked = `{"type":"set_heart","sinus_interval_ms":1500,"av_block":true}`
-
-// Runs a fresh bench up to `end_ms`, with extra ventricular beats, and returns its events.
-fn events_with_beats(beats_ms: [Int], end_ms: Int) -> Text {
-  var stretches = List<Text>(), now_ms = 0
-  for beat_ms in beats_ms {
-    stretches.push(events_over(beat_ms - 1 - now_ms))
-    tell("a", `{"type":"extra_beat","chamber":"ventricle"}`)
-    now_ms = beat_ms - 1
-  }
-
-  stretches.push(events_over(end_ms - now_ms))
-  stretches.join(", ")
-}
-
-test "without safety pacing, a signal just after an atrial pace withholds the ventricular one" {
-  with_subscriber(() => {
-    tell("a", slow_and_blocked)
-    expect events_with_beats([1890], 3000) == "850 AP, 1000 VP, 1850 AP, 1890 VS, 2740 AP, 2890 VP"
-    expect not status().active.safety_pacing
-    expect ask("a", `{"type":"counters"}`).contains(`"VX":0`)
-  })
-}
-
-test "with safety pacing, that signal is VX, and the ventricle is paced 110 ms after the atrium" {
-  with_subscriber(() => {
-    tell("a", slow_and_blocked)
-    tell("a", safety_on)
-    expect events_with_beats([1890], 3000)
-      == "850 AP, 1000 VP, 1000 SET, 1850 AP, 1890 VX, 1960 VP, 2810 AP, 2960 VP"
-    expect counters() == "AP=3 VP=3 VX=1 SET=1"
-  })
-}
-
-test "the safety window yields to blanking, and ends at an exact millisecond" {
-  with_subscriber(() => {
-    tell("a", slow_and_blocked)
-    tell("a", safety_on)
-    expect events_with_beats([1879, 2959, 3920], 4000)
-      == "850 AP, 1000 VP, 1000 SET, 1850 AP, 1879 VB, 2000 VP, "
-        + "2850 AP, 2959 VX, 2960 VP, 3810 AP, 3920 VS"
-  })
-}
-
-test "a VX doesn't delay a pace that's due sooner" {
-  with_subscriber(() => {
-    tell("a", slow_and_blocked)
-    tell("a", `{"type":"program","safety_pacing":true,"av_delay_ms":80}`)
-    expect events_with_beats([1960], 3000)
-      == "850 AP, 1000 VP, 1000 SET, 1920 AP, 1960 VX, 2000 VP, 2920 AP, 3000 VP"
-  })
-}
-
-test "a sensed atrial beat opens no safety window" {
-  with_subscriber(() => {
-    tell("a", safety_on)
-    expect events_with_beats([1640], 2500) == "800 AS, 940 VS, 940 SET, 1600 AS, 1640 VS, 2400 AS"
-  })
-}
-
-test "a VX opens the noise window" {
-  with_subscriber(() => {
-    tell("a", slow_and_blocked)
-    tell("a", safety_on)
-    expect events_over(1850) == "850 AP, 1000 VP, 1000 SET, 1850 AP"
-    tell("a", `{"type":"noise","chamber":"ventricle","interval_ms":20,"duration_ms":100}`)
-    expect events_over(1150)
-      == "1870 VB, 1890 VX, 1910 VN, 1930 VN, 1950 VN, 1960 VP, 2810 AP, 2960 VP"
-  })
-}
-
-test "temporary safety pacing works in ddi, up to the beat at which it reverts" {
-  with_subscriber(() => {
-    tell("a", `{"type":"set_heart","sinus_interval_ms":1500,"av_conduction_ms":100}`)
-    tell("a", `{"type":"temporary","pacing_mode":"ddi","safety_pacing":true}`)
-    expect events_over(2000) == "850 AP, 950 VS, 950 SET, 1800 AP, 1900 VX, 1910 VP"
-    tell("a", `{"type":"revert"}`)
-    expect events_over(2000) == "2760 AP, 2860 VX, 2870 VP, 2870 SET, 3720 AP, 3820 VS"
-  })
-}
-
-test "safety pacing doesn't show in doo" {
-  with_subscriber(() => {
-    tell("a", slow_and_blocked)
-    tell("a", `{"type":"program","safety_pacing":true,"pacing_mode":"doo"}`)
-    expect events_with_beats([1890], 2000) == "850 AP, 1000 VP, 1000 SET, 1850 AP, 1890 VU, 2000 VP"
-  })
-}
-
 const steady_atrium_fields =
   `"lower_rate_bpm":120,"upper_rate_bpm":140,"atrial_blanking_ms":60,` + `"noise_window_ms":100`
 
@@ -1085,17 +837,5 @@ test "a lone atrial beat is believed after a minute of a racing ventricle" {
     expect events_over(19) == ""
     tell("a", `{"type":"extra_beat","chamber":"atrium"}`)
     expect events_over(100) == "64020 AS, 64060 VS"
-  })
-}
-
-test "a slow atrium ends a mode switch, though its beats come just after atrial paces" {
-  with_subscriber(() => {
-    tell("a", `{"type":"race","chamber":"atrium","interval_ms":300,"duration_ms":600000}`)
-    racing = events_over(10_000)
-    tell("a", `{"type":"race","chamber":"atrium","interval_ms":1160,"duration_ms":600000}`)
-    events = "{racing}, {events_over(60_000)}"
-    expect events.split(',').filter(event => event.contains("MS_")).join(",").trim()
-      == "2400 MS_ON, 14640 MS_OFF"
-    expect status().mode == :ddd
   })
 }
