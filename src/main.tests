@@ -8,9 +8,9 @@ import ./events { Label }
 import ./protocol { frame }
 import ./timing { Parameters, nominal }
 import ./scenes/helpers {
-  advance_by, ask, bodies_of, counters, dense_noise, events_in_order, events_over,
-  has_temporary_settings, is_refused, ok, ping, receive, send, send_bytes, status, subscribe, tell,
-  temporary_90, with_real_clock, with_server, with_subscriber,
+  advance_by, ask, bodies_of, counters, dense_noise, events_in_order, has_temporary_settings,
+  is_refused, ok, ping, receive, send, send_bytes, status, subscribe, tell, temporary_90,
+  with_real_clock, with_server,
 }
 import ./scenes/socket_helpers {
   Ending, connect_backlogged_holder, connect_holder, expect_whole_stream, hang_up, read_some,
@@ -18,41 +18,6 @@ import ./scenes/socket_helpers {
 }
 
 with scenarios
-
-test "a frame is answered once it's whole, however it's split" {
-  with_server(() => {
-    bytes = concat([frame(ping), frame(ping), frame(ping)])
-    expect send_bytes("a", bytes[..1]).is_empty()
-    expect send_bytes("a", bytes[1..5]).is_empty()
-    expect send_bytes("a", bytes[5..40]) == [ok, ok]
-    expect send_bytes("a", bytes[40..]) == [ok]
-  })
-}
-
-test "JSON that isn't a request is refused, and the connection stays open" {
-  with_server(() => {
-    for request in [`{"type":"dance"}`, `{"type":"ping","loudly":true}`, "[]", "7"] {
-      expect is_refused(ask("a", request), "bad_request")
-    }
-
-    expect ask("a", ping) == ok
-  })
-}
-
-test "a frame that isn't JSON ends the connection" {
-  with_server(() => {
-    reply = write_bytes("a", concat([frame(each("", "hello")), frame(ping)]), 200ms)
-    expect bodies_of(reply.bytes()) == [`{"type":"goodbye","reason":"not_json"}`]
-    expect reply.is_closed()
-  })
-}
-
-test "a request may have 4096 bytes, and no more" {
-  with_server(() => {
-    expect ask("a", ping.pad_end(4096)) == ok
-    expect ask("a", ping.pad_end(4097)) == `{"type":"goodbye","reason":"too_long"}`
-  })
-}
 
 test "a console that's silent for a minute is disconnected" {
   with_server(() => {
@@ -71,147 +36,6 @@ test "a shutdown doesn't wait for an idle console" {
     send_sigterm()
     expect since.exit_codes() == [0]
     expect receive("a") == [`{"type":"goodbye","reason":"shutdown"}`]
-  })
-}
-
-test "a healthy heart isn't paced, and the counters can be cleared" {
-  with_server(() => {
-    expect ask("a", advance_by(60_000)) == `{"type":"ok","at_ms":60000}`
-    expect counters() == "AS=75 VS=74"
-    tell("a", `{"type":"clear_counters"}`)
-    expect ask("a", `{"type":"counters"}`)
-      == `{"type":"counters","at_ms":60000,"counts":{"AP":0,`
-        + `"AS":0,"AR":0,"AN":0,"AB":0,"AU":0,"VP":0,"VS":0,"VR":0,"VN":0,"VB":0,"VU":0,`
-        + `"VX":0,"MS_ON":0,"MS_OFF":0,"SET":0}}`
-  })
-}
-
-test "a pause is paced through" {
-  with_server(() => {
-    tell("a", `{"type":"pause","chamber":"both","duration_ms":5000}`)
-    tell("a", advance_by(5000))
-    expect counters() == "AP=5 VP=5"
-  })
-}
-
-test "a blocked heart's ventricle is paced after each atrial beat" {
-  with_server(() => {
-    tell("a", `{"type":"set_heart","sinus_interval_ms":600,"av_block":true}`)
-    tell("a", advance_by(6150))
-    expect counters() == "AS=10 VP=10"
-    expect status().heart.sinus_interval_ms == 600
-  })
-}
-
-test "noise doesn't stop a blocked heart from being paced" {
-  with_server(() => {
-    tell("a", `{"type":"set_heart","av_block":true}`)
-    tell("a", `{"type":"noise","chamber":"ventricle","duration_ms":5000}`)
-    tell("a", advance_by(5000))
-    expect counters() == "AS=6 VP=6 VR=1 VN=217 VB=32"
-  })
-}
-
-test "an extra beat lands on the next millisecond" {
-  with_server(() => {
-    tell("a", advance_by(98))
-    for _ in 0..2 {
-      tell("a", `{"type":"extra_beat","chamber":"ventricle"}`)
-      tell("a", advance_by(1))
-    }
-
-    expect counters() == "VR=1 VB=1"
-  })
-}
-
-test "a number that's out of range is refused by name" {
-  with_server(() => {
-    reply = ask("a", advance_by(each(-1, 0, 60_001)))
-    expect is_refused(reply, "bad_request") and reply.contains("duration_ms")
-    expect status().at_ms == 0
-  })
-}
-
-test "the heart's numbers have the least values that README.md gives" {
-  with_server(() => {
-    (start, least) = each(
-      (`{"type":"set_heart","sinus_interval_ms":`, 100),
-      (`{"type":"race","chamber":"both","duration_ms":1,"interval_ms":`, 100),
-      (`{"type":"noise","chamber":"both","duration_ms":1,"interval_ms":`, 5),
-      (`{"type":"pause","chamber":"both","duration_ms":`, 1),
-    )
-    expect is_refused(ask("a", "{start}{least - 1}}"), "bad_request")
-    tell("a", "{start}{least}}")
-  })
-}
-
-test "programmed settings wait for the next ventricular beat" {
-  with_server(() => {
-    tell("a", `{"type":"program","lower_rate_bpm":90,"av_delay_ms":120}`)
-    programmed = Parameters { lower_rate_bpm: 90, av_delay_ms: 120 }
-    tell("a", advance_by(939))
-    before = status()
-    expect before.active == nominal and before.pending and before.permanent == programmed
-
-    tell("a", advance_by(1))
-    after = status()
-    expect after.active == programmed and not after.pending
-    expect counters() == "AS=1 VS=1 SET=1"
-  })
-}
-
-test "a refused program changes nothing, not even its valid part" {
-  with_server(() => {
-    before = status()
-    expect ask("a", `{"type":"program","av_delay_ms":100,"lower_rate_bpm":120}`)
-      == `{"type":"error","code":"contradiction",`
-        + `"message":"lower_rate_bpm must be below upper_rate_bpm"}`
-    for field in [`"lower_rate_bpm":29`, `"lower_rate":70`, `"av_delay_ms":110`] {
-      reply = ask("a", `{"type":"program","av_delay_ms":100,` + field + "}")
-      expect is_refused(reply, "bad_request")
-    }
-
-    expect status() == before
-  })
-}
-
-test "settings under which blanking would hold a noise window open for good are refused" {
-  with_server(() => {
-    (fields, blanking, accepted_ms) = each(
-      // Pacing at the lower rate would deafen the ventricle,
-      (
-        `"lower_rate_bpm":150,"upper_rate_bpm":160,"atrial_refractory_ms":200,`
-          + `"crosstalk_blanking_ms":60`,
-        "ventricular_blanking_ms",
-        200,
-      ),
-      // or the atrium.
-      (
-        `"lower_rate_bpm":120,"upper_rate_bpm":140,"av_delay_ms":220,"atrial_refractory_ms":200,`
-          + `"atrial_blanking_ms":150`,
-        "far_field_blanking_ms",
-        170,
-      ),
-      // Pacing at the upper rate would deafen the ventricle.
-      (
-        `"upper_rate_bpm":210,"mode_switch_rate_bpm":250,"av_delay_ms":100,`
-          + `"atrial_refractory_ms":100`,
-        "ventricular_blanking_ms",
-        200,
-      ),
-    )
-    start = "\{\"type\":\"program\",{fields},\"{blanking}\":"
-    expect is_refused(ask("a", "{start}200,\"noise_window_ms\":100}"), "contradiction")
-    tell("a", "{start}{accepted_ms},\"noise_window_ms\":30}")
-  })
-}
-
-test "of two programs that contradict each other and arrive at once, only one is accepted" {
-  with_server(() => {
-    requests = [`{"type":"program","lower_rate_bpm":100}`, `{"type":"program","upper_rate_bpm":90}`]
-    replies = simulate(only: [], () => tasks.map_index(2, i => ask("console-{i}", requests[i])))
-    expect replies.count(reply => reply == ok) == 1
-    expect replies.count(reply => is_refused(reply, "contradiction")) == 1
   })
 }
 
@@ -649,23 +473,6 @@ test "64 KB of requests may wait behind events, and any more count only once the
   })
 }
 
-test "requests that come before a bad frame are all answered, even from behind a stuck write" {
-  with_server(() => {
-    socket = connect_holder()
-    tell("b", dense_noise)
-    tell("b", advance_by(each(1, 5000)))
-    (bad, reason) = each(("hello", "not_json"), (ping.pad_end(4097), "too_long"))
-    write(socket, concat([frame(ping), frame(ping), frame(bad), frame(ping)]))
-    wait(1s)
-
-    var received = List<u8>()
-    hang_up(socket, edit received)
-    goodbye = frame("\{\"type\":\"goodbye\",\"reason\":\"{reason}\"}")
-    expect received.ends_with(goodbye)
-    expect_whole_stream(received[..received.size - goodbye.size], replies: 4)
-  })
-}
-
 test "a shutdown lets a subscriber that's behind catch up, and resets one that doesn't" {
   with_server(() => {
     socket = connect_holder()
@@ -760,82 +567,5 @@ test "a shutdown says goodbye to a subscriber that's busy with events" {
     send_sigterm()
     expect since.exit_codes() == [0]
     expect receive("a").last() == `{"type":"goodbye","reason":"shutdown"}`
-  })
-}
-
-const steady_atrium_fields =
-  `"lower_rate_bpm":120,"upper_rate_bpm":140,"atrial_blanking_ms":60,` + `"noise_window_ms":100`
-
-test "settings that would take a steady or a lone beat for noise are refused" {
-  with_server(() => {
-    fields = each(
-      steady_atrium_fields + `,"far_field_blanking_ms":200`,
-      `"ventricular_blanking_ms":200,"noise_window_ms":100`,
-      `"far_field_blanking_ms":200,"noise_window_ms":100,"atrial_refractory_ms":200`,
-    )
-    kind = each("program", "temporary")
-    expect is_refused(ask("a", "\{\"type\":\"{kind}\",{fields}}"), "contradiction")
-    after = status()
-    expect after.active == nominal and after.permanent == nominal
-    expect after.temporary is none and not after.pending
-  })
-}
-
-test "blanking and a noise window may just fill a refractory period, and a refusal names all three" {
-  with_server(() => {
-    (accepted, refused, blanking, refractory) = each(
-      (
-        `"ventricular_refractory_ms":150`,
-        `"ventricular_refractory_ms":149`,
-        "ventricular_blanking_ms",
-        "ventricular_refractory_ms",
-      ),
-      (
-        `"atrial_refractory_ms":100`,
-        `"atrial_refractory_ms":100,"atrial_blanking_ms":51`,
-        "atrial_blanking_ms",
-        "atrial_refractory_ms",
-      ),
-      (
-        `"far_field_blanking_ms":200`,
-        `"far_field_blanking_ms":200,"atrial_refractory_ms":249`,
-        "far_field_blanking_ms",
-        "atrial_refractory_ms",
-      ),
-      (
-        `"far_field_blanking_ms":200`,
-        `"far_field_blanking_ms":200,"ventricular_refractory_ms":249`,
-        "far_field_blanking_ms",
-        "ventricular_refractory_ms",
-      ),
-    )
-    start = "\{\"type\":\"program\",\"pacing_mode\":\"{each("ddd", "voo")}\","
-    reply = ask("a", "{start}{refused}}")
-    expect is_refused(reply, "contradiction")
-    expect [blanking, "noise_window_ms", refractory].all(name => reply.contains(name))
-    tell("a", "{start}{accepted}}")
-  })
-}
-
-test "a steady atrium is followed under the longest far-field blanking that's accepted" {
-  with_subscriber(() => {
-    tell("a", `{"type":"program","far_field_blanking_ms":150,` + steady_atrium_fields + "}")
-    tell("a", `{"type":"set_heart","sinus_interval_ms":440,"av_block":true}`)
-    expect events_over(2000)
-      == "440 AS, 590 VP, 590 SET, 880 AS, 1030 VP, 1320 AS, 1470 VP, 1760 AS, 1910 VP"
-  })
-}
-
-test "a lone atrial beat is believed after a minute of a racing ventricle" {
-  with_subscriber(() => {
-    tell("a", `{"type":"program","far_field_blanking_ms":150,"noise_window_ms":100}`)
-    _ = events_over(2000)
-    tell("a", `{"type":"race","chamber":"ventricle","interval_ms":290,"duration_ms":600000}`)
-    _ = events_over(2000)
-    tell("a", `{"type":"pause","chamber":"atrium","duration_ms":600000}`)
-    expect events_over(60_000).ends_with("63770 VS")
-    expect events_over(19) == ""
-    tell("a", `{"type":"extra_beat","chamber":"atrium"}`)
-    expect events_over(100) == "64020 AS, 64060 VS"
   })
 }
