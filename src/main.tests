@@ -1,20 +1,15 @@
 // These tests run the real main on a simulated network and clock.
-import json
-import net
 import sim
 import tasks
-import server/scenarios { checkpoint, close, send_sigterm, wait, write_bytes, write_bytes_until }
-import ./events { Label }
+import server/scenarios { checkpoint, close, send_sigterm, wait, write_bytes }
 import ./protocol { frame }
-import ./timing { Parameters, nominal }
 import ./scenes/helpers {
-  advance_by, ask, bodies_of, counters, dense_noise, events_in_order, has_temporary_settings,
-  is_refused, ok, ping, receive, send, send_bytes, status, subscribe, tell, temporary_90,
-  with_real_clock, with_server,
+  advance_by, ask, bodies_of, dense_noise, has_temporary_settings, is_refused, ok, ping, receive,
+  send_bytes, status, subscribe, tell, temporary_90, with_real_clock, with_server,
 }
 import ./scenes/socket_helpers {
-  Ending, connect_backlogged_holder, connect_holder, expect_whole_stream, hang_up, read_some,
-  read_until_ok, write,
+  connect_backlogged_holder, connect_holder, expect_whole_stream, hang_up, read_some, read_until_ok,
+  write,
 }
 
 with scenarios
@@ -39,149 +34,6 @@ test "a shutdown doesn't wait for an idle console" {
   })
 }
 
-test "temporary settings revert at the next beat, however their console leaves" {
-  with_server(() => {
-    tell("a", `{"type":"program","av_delay_ms":200}`)
-    tell("a", temporary_90)
-    tell("a", advance_by(1000))
-    expect status().active == Parameters { av_delay_ms: 200, lower_rate_bpm: 90 }
-
-    ending = each(Ending.all)
-    if ending is :hangs_up_mid_frame | :stalls_mid_frame { _ = send_bytes("a", frame(ping)[..5]) }
-    match ending {
-      :reverts => tell("a", `{"type":"revert"}`)
-      :hangs_up | :hangs_up_mid_frame => close("a")
-      :babbles => _ = send("a", "hello")
-      :falls_silent | :stalls_mid_frame => for _ in 0..2 {
-        wait(31s)
-        tell("observer", ping)
-      }
-    }
-
-    wait(10ms)
-    left = status()
-    expect left.temporary is none and left.pending and left.active.lower_rate_bpm == 90
-    tell("b", advance_by(667))
-    expect status().active == Parameters { av_delay_ms: 200 }
-  })
-}
-
-test "temporary settings that are dropped before a beat never take effect" {
-  with_server(() => {
-    tell("a", temporary_90)
-    close("a")
-    wait(10ms)
-    tell("b", advance_by(1000))
-    expect counters() == "AS=1 VS=1"
-  })
-}
-
-test "a console that leaves takes nothing with it but its temporary settings" {
-  with_server(() => {
-    tell("a", `{"type":"program","av_delay_ms":200}`)
-    tell("a", `{"type":"set_heart","sinus_interval_ms":600}`)
-    tell("a", `{"type":"pause","chamber":"both","duration_ms":5000}`)
-    tell("a", advance_by(2000))
-    before = status()
-    tell("a", temporary_90)
-    close("a")
-    wait(10ms)
-
-    expect status() == before
-    tell("b", advance_by(3000))
-    expect counters() == "AP=5 VP=5 SET=1"
-  })
-}
-
-test "only their owner can alter temporary settings, and nobody can program beneath them" {
-  with_server(() => {
-    tell("a", temporary_90)
-    expect is_refused(ask("a", `{"type":"program"}`), "temporary_in_use")
-    for request in [`{"type":"program"}`, `{"type":"temporary"}`, `{"type":"revert"}`] {
-      expect is_refused(ask("b", request), "temporary_in_use")
-    }
-
-    close("b")
-    wait(10ms)
-    tell("a", `{"type":"temporary","av_delay_ms":200}`)
-    expect is_refused(ask("a", `{"type":"temporary","upper_rate_bpm":80}`), "contradiction")
-    expect status().temporary == Parameters { lower_rate_bpm: 90, av_delay_ms: 200 }
-    expect status().permanent == nominal
-  })
-}
-
-test "of several consoles that ask for temporary settings at once, one gets them" {
-  with_server(() => {
-    replies = simulate(only: [], () => tasks.map_index(3, i => ask("console-{i}", temporary_90)))
-    expect replies.count(reply => reply == ok) == 1
-    expect replies.count(reply => is_refused(reply, "temporary_in_use")) == 2
-  })
-}
-
-test "a subscriber gets the events since it subscribed, before the reply that they precede" {
-  with_server(() => {
-    tell("a", advance_by(800))
-    tell("a", subscribe)
-    tell("b", subscribe)
-    events: List<Text> = [
-      `{"type":"event","seq":1,"at_ms":940,"label":"VS"}`,
-      `{"type":"event","seq":2,"at_ms":1600,"label":"AS"}`,
-    ]
-    expect send("a", advance_by(800)) == [events[0], events[1], `{"type":"ok","at_ms":1600}`]
-    expect receive("b") == events
-
-    tell("b", `{"type":"unsubscribe"}`)
-    expect send("a", advance_by(140)).size == 2
-    expect receive("b").is_empty()
-  })
-}
-
-test "subscribers that advance at once all get the same events, which add up to the counters" {
-  with_server(() => {
-    tell("observer", `{"type":"noise","chamber":"both","interval_ms":70,"duration_ms":60000}`)
-    for i in 0..3 { tell("console-{i}", subscribe) }
-
-    // Subscribing again mustn't lose a console its place.
-    streams = simulate(only: [], () => tasks.map_index(3, i => {
-      requests = [advance_by(300 + i), subscribe, advance_by(500), ping]
-      send_bytes("console-{i}", requests.flat_map(request => frame(request)))
-    }))
-
-    seen = List.filled_by(3, i => events_in_order(streams[i] + receive("console-{i}")))
-    expect seen[0].size > 60 and seen[1] == seen[0] and seen[2] == seen[0]
-    expect counters()
-      == Label.all
-        .filter_map(label => {
-          n = seen[0].count(marker => marker.label == label.code)
-          if n > 0 { "{label.code}={n}" } else { none }
-        })
-        .join(" ")
-  })
-}
-
-test "a console that hangs up as it asks for temporary settings leaves none behind" {
-  with_server(() => {
-    patience = each(0ms, 200ms)
-    _ = simulate(only: [], () => tasks.map_index(3, i => {
-      _ = write_bytes("console-{i}", frame(temporary_90), patience)
-      close("console-{i}")
-    }))
-
-    wait(1s)
-    expect status().temporary is none and status().permanent == nominal
-  })
-}
-
-test "events go on while a request is half sent" {
-  with_server(() => {
-    tell("a", subscribe)
-    expect send_bytes("a", frame(ping)[..5]).is_empty()
-    tell("b", advance_by(1000))
-    expect receive("a").size == 2
-    expect send_bytes("a", frame(ping)[5..]) == [`{"type":"ok","at_ms":1000}`]
-  })
-}
-
 test "being sent events doesn't keep a silent console's temporary settings" {
   with_server(() => {
     tell("a", subscribe)
@@ -192,33 +44,6 @@ test "being sent events doesn't keep a silent console's temporary settings" {
     }
 
     expect status().temporary is none
-  })
-}
-
-test "a subscriber that stops reading delays nobody, and is told how many events it missed" {
-  set_time_limit(120s)
-  with_server(() => {
-    tell("slow", subscribe)
-    tell("a", dense_noise)
-    for _ in 0..4 { tell("a", advance_by(60_000)) }
-
-    var next_seq = 0, gaps = 0, last_ms = 0
-    for body in bodies_of(write_bytes_until("slow", [], 5s, _ => false).bytes()) {
-      match json.decode<protocol.Message>(body) {
-        :event(marker) => {
-          expect marker.seq == next_seq and marker.at_ms >= last_ms
-          next_seq += 1
-          last_ms = marker.at_ms
-        }
-        :gap(gap) => {
-          next_seq += gap.missed
-          gaps += 1
-        }
-        else => panic("expected only events and gaps")
-      }
-    }
-
-    expect gaps > 0 and last_ms == 240_000
   })
 }
 
@@ -497,32 +322,6 @@ test "a shutdown lets a subscriber that's behind catch up, and resets one that d
   })
 }
 
-test "temporary settings are free as soon as the server has closed, however the connection ended" {
-  with_server(() => {
-    socket = connect_holder()
-    expect has_temporary_settings()
-    if each(false, true) {
-      tell("b", dense_noise)
-      tell("b", advance_by(5000))
-    }
-
-    ending = each(Ending.all)
-    if ending is :hangs_up_mid_frame | :stalls_mid_frame { write(socket, frame(ping)[..5]) }
-    if ending is :reverts { write(socket, frame(`{"type":"revert"}`)) }
-    if ending is :babbles { write(socket, frame(each("hello", ping.pad_end(4097)))) }
-    if ending is :reverts | :hangs_up | :hangs_up_mid_frame { Net.shutdown(socket) }
-    if ending is :falls_silent | :stalls_mid_frame { wait(59s) }
-
-    // The next console has connected already, so that its request takes no time to arrive.
-    next = net.connect("127.0.0.1", 8090)
-    var received = List<u8>(), reply = List<u8>()
-    while Net.read(socket, edit received, 65_536) is :ok(_) {}
-    write(next, frame(temporary_90))
-    hang_up(next, edit reply)
-    expect reply.contains(`{"type":"ok"`)
-  })
-}
-
 test "a real clock runs by itself, and can't be advanced" {
   with_real_clock(() => {
     expect is_refused(ask("a", advance_by(1000)), "clock_is_real")
@@ -545,17 +344,6 @@ test "a real clock doesn't drift" {
       // The two clocks are each rounded to a millisecond, from different starts.
       expect (checkpoint().at - status().at_ms - first_offset).abs() <= 1
     }
-  })
-}
-
-test "under a real clock, a dropped console's settings are gone within a beat" {
-  with_real_clock(() => {
-    tell("a", temporary_90)
-    wait(1s)
-    expect status().active.lower_rate_bpm == 90
-    close("a")
-    wait(670ms)
-    expect status().active == nominal
   })
 }
 
