@@ -2,6 +2,7 @@
 // not at all, give it a socket of its own.
 import json
 import net
+import server/scenarios { wait }
 import ../protocol { frame }
 import ./helpers {
   advance_by, ask, bodies_of, dense_noise, events_in_order, subscribe, tell, temporary_90,
@@ -64,4 +65,12 @@ pub fn expect_whole_stream(received: [u8], replies: Int) {
   :counters(found) = json.decode<protocol.Message>(ask("observer", `{"type":"counters"}`))
     else panic("expected counters")
   expect events.size == found.counts.values().sum() and bodies.size == events.size + replies
+}
+
+// Waits until five seconds are left of a minute, and then makes more events than a connection
+// holds.
+pub fn flood_late_in_the_minute() {
+  wait(55s)
+  tell("b", dense_noise)
+  tell("b", advance_by(10_000))
 }
