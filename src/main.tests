@@ -7,7 +7,7 @@ import ./scenes/helpers {
   advance_by, ask, bodies_of, dense_noise, is_refused, ok, ping, receive, status, subscribe, tell,
   with_real_clock, with_server,
 }
-import ./scenes/socket_helpers { connect_holder }
+import ./scenes/socket_helpers { connect_holder, flood_for }
 
 with scenarios
 
@@ -60,8 +60,7 @@ test "a shutdown says goodbye to a subscriber that's busy with events" {
 test "a shutdown lets a subscriber that's behind catch up, and resets one that doesn't" {
   with_server(() => {
     socket = connect_holder()
-    tell("b", dense_noise)
-    tell("b", advance_by(5000))
+    flood_for(5000)
     is_in_time = each(true, false)
     var received = List<u8>()
     _ = tasks.all(

@@ -2,10 +2,9 @@
 import server/scenarios { wait, write_bytes }
 import ../protocol { frame }
 import ./helpers {
-  advance_by, ask, bodies_of, dense_noise, is_refused, ok, ping, send_bytes, status, tell,
-  with_server,
+  advance_by, ask, bodies_of, is_refused, ok, ping, send_bytes, status, with_server,
 }
-import ./socket_helpers { connect_holder, expect_whole_stream, hang_up, write }
+import ./socket_helpers { connect_holder, expect_whole_stream, flood_for, hang_up, write }
 
 with scenarios
 
@@ -55,8 +54,7 @@ test "a frame that isn't JSON ends the connection" {
 test "requests that come before a bad frame are all answered, even from behind a stuck write" {
   with_server(() => {
     socket = connect_holder()
-    tell("b", dense_noise)
-    tell("b", advance_by(each(1, 5000)))
+    flood_for(each(1, 5000))
     (bad, reason) = each(("hello", "not_json"), (ping.pad_end(4097), "too_long"))
     write(socket, concat([frame(ping), frame(ping), frame(bad), frame(ping)]))
     wait(1s)

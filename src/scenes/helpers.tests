@@ -77,11 +77,15 @@ pub fn has_temporary_settings() -> Bool {
   is_held
 }
 
-// Returns the counters that aren't zero, as in "AS=2 VS=1".
-pub fn counters() -> Text {
+pub fn counts() -> Map<Text, Int> {
   :counters(found) = json.decode<protocol.Message>(ask("observer", `{"type":"counters"}`))
     else panic("expected counters")
-  found.counts.filter_map((code, n) => if n > 0 { "{code}={n}" } else { none }).join(" ")
+  found.counts
+}
+
+// Returns the counters that aren't zero, as in "AS=2 VS=1".
+pub fn counters() -> Text {
+  counts().filter_map((code, n) => if n > 0 { "{code}={n}" } else { none }).join(" ")
 }
 
 // Has console "a" advance the clock, and returns its events, as in "850 AP, 1000 VP".

@@ -6,7 +6,7 @@ import ./helpers {
   advance_by, ask, dense_noise, ok, ping, receive, send_bytes, status, subscribe, tell,
   temporary_90, with_server,
 }
-import ./socket_helpers { connect_holder, flood_late_in_the_minute }
+import ./socket_helpers { connect_holder, flood_for, flood_late_in_the_minute, write }
 
 with scenarios
 
@@ -48,8 +48,7 @@ test "temporary settings revert even if the server is stuck writing to their con
   with_server(() => {
     tell("a", subscribe)
     tell("a", temporary_90)
-    tell("b", dense_noise)
-    tell("b", advance_by(10_000))
+    flood_for(10_000)
     for _ in 0..3 {
       wait(25s)
       tell("observer", ping)
@@ -97,7 +96,7 @@ test "temporary settings end within a minute of a pulled cable, whatever was on 
     // These are the console's last bytes. It never reads, and never closes.
     requests: List<Text> = each([], [ping], [ping, advance_by(4000)])
     unfinished = frame(ping)[..each(0, 1, 5)]
-    expect Net.write(socket, concat([requests.flat_map(text => frame(text)), unfinished])) is :sent
+    write(socket, concat([requests.flat_map(text => frame(text)), unfinished]))
     pulled_at = Clock.monotonic()
 
     wait(each(1s, 45s))

@@ -1,11 +1,10 @@
 // A named console can't write without reading. So the scenes in which a console reads slowly, or
 // not at all, give it a socket of its own.
-import json
 import net
 import server/scenarios { wait }
 import ../protocol { frame }
 import ./helpers {
-  advance_by, ask, bodies_of, dense_noise, events_in_order, subscribe, tell, temporary_90,
+  advance_by, bodies_of, counts, dense_noise, events_in_order, subscribe, tell, temporary_90,
 }
 
 pub type Ending =
@@ -19,17 +18,7 @@ pub type Ending =
 // Connects a console that subscribes and holds temporary settings.
 pub fn connect_holder() -> net.Conn {
   socket = net.connect("127.0.0.1", 8090)
-  expect Net.write(socket, concat([frame(subscribe), frame(temporary_90)])) is :sent
-  socket
-}
-
-// Leaves a subscriber that holds temporary settings one noisy minute behind.
-pub fn connect_backlogged_holder() -> net.Conn {
-  socket = net.connect("127.0.0.1", 8090)
-  write(socket, concat([frame(subscribe), frame(`{"type":"temporary","lower_rate_bpm":100}`)]))
-  read_until_ok(socket, 0)
-  tell("b", dense_noise)
-  tell("b", advance_by(60_000))
+  write(socket, concat([frame(subscribe), frame(temporary_90)]))
   socket
 }
 
@@ -62,15 +51,19 @@ pub fn hang_up(socket: net.Conn, edit received: List<u8>) {
 pub fn expect_whole_stream(received: [u8], replies: Int) {
   bodies = bodies_of(received)
   events = events_in_order(bodies)
-  :counters(found) = json.decode<protocol.Message>(ask("observer", `{"type":"counters"}`))
-    else panic("expected counters")
-  expect events.size == found.counts.values().sum() and bodies.size == events.size + replies
+  expect events.size == counts().values().sum() and bodies.size == events.size + replies
+}
+
+// Has another console run the bench through dense noise. A connection holds about three seconds of
+// its events, so any more leave the server stuck writing to a subscriber that doesn't read.
+pub fn flood_for(duration_ms: Int) {
+  tell("b", dense_noise)
+  tell("b", advance_by(duration_ms))
 }
 
 // Waits until five seconds are left of a minute, and then makes more events than a connection
 // holds.
 pub fn flood_late_in_the_minute() {
   wait(55s)
-  tell("b", dense_noise)
-  tell("b", advance_by(10_000))
+  flood_for(10_000)
 }

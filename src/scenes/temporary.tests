@@ -6,10 +6,10 @@ import server/scenarios { close, wait, write_bytes }
 import ../protocol { frame }
 import ../timing { Parameters, nominal }
 import ./helpers {
-  advance_by, ask, counters, dense_noise, has_temporary_settings, is_refused, ok, ping, send,
-  send_bytes, status, tell, temporary_90, with_real_clock, with_server,
+  advance_by, ask, counters, has_temporary_settings, is_refused, ok, ping, send, send_bytes, status,
+  tell, temporary_90, with_real_clock, with_server,
 }
-import ./socket_helpers { Ending, connect_holder, hang_up, write }
+import ./socket_helpers { Ending, connect_holder, flood_for, hang_up, write }
 
 with scenarios
 
@@ -109,10 +109,7 @@ test "temporary settings are free as soon as the server has closed, however the 
   with_server(() => {
     socket = connect_holder()
     expect has_temporary_settings()
-    if each(false, true) {
-      tell("b", dense_noise)
-      tell("b", advance_by(5000))
-    }
+    if each(false, true) { flood_for(5000) }
 
     ending = each(Ending.all)
     if ending is :hangs_up_mid_frame | :stalls_mid_frame { write(socket, frame(ping)[..5]) }

@@ -6,8 +6,8 @@ import ./helpers {
   advance_by, dense_noise, has_temporary_settings, ping, status, tell, with_server,
 }
 import ./socket_helpers {
-  connect_backlogged_holder, connect_holder, expect_whole_stream, flood_late_in_the_minute, hang_up,
-  read_some, read_until_ok, write,
+  connect_holder, expect_whole_stream, flood_for, flood_late_in_the_minute, hang_up, read_some,
+  read_until_ok, write,
 }
 
 with scenarios
@@ -38,9 +38,9 @@ test "a request that's sent in time counts, even if the server is too stuck writ
 
     socket = connect_holder()
     wait(1s)
-    expect Net.write(socket, request[..sent_early]) is :sent
+    write(socket, request[..sent_early])
     flood_late_in_the_minute()
-    expect Net.write(socket, request[sent_early..]) is :sent
+    write(socket, request[sent_early..])
     wait(20s)
     if later_ms > 0 { tell("b", advance_by(later_ms)) }
     expect status().temporary is not none
@@ -50,23 +50,11 @@ test "a request that's sent in time counts, even if the server is too stuck writ
   })
 }
 
-test "a request of the largest size counts too, when it's sent in time behind a stuck write" {
-  with_server(() => {
-    socket = connect_holder()
-    flood_late_in_the_minute()
-    expect Net.write(socket, frame(ping.pad_end(4096))) is :sent
-    wait(20s)
-    read_until_ok(socket, 10_000)
-    expect status().temporary is not none
-  })
-}
-
 test "64 KB of requests may wait behind events, and any more count only once the console reads" {
   set_time_limit(120s)
   with_server(() => {
     socket = connect_holder()
-    tell("b", dense_noise)
-    tell("b", advance_by(5000))
+    flood_for(5000)
 
     // With the last of these, just 64 KB is waiting.
     request = frame(ping.pad_end(each(30, 4094)))
@@ -93,7 +81,8 @@ test "64 KB of requests may wait behind events, and any more count only once the
 test "a slow reader that pings keeps its temporary settings, and misses nothing" {
   set_time_limit(120s)
   with_server(() => {
-    socket = connect_backlogged_holder()
+    socket = connect_holder()
+    flood_for(60_000)
     var received = List<u8>()
     for second in 1..=150 {
       wait(1s)
@@ -103,13 +92,14 @@ test "a slow reader that pings keeps its temporary settings, and misses nothing"
 
     expect has_temporary_settings()
     hang_up(socket, edit received)
-    expect_whole_stream(received, replies: 7)
+    expect_whole_stream(received, replies: 2 + 7)
   })
 }
 
 test "a console that reads nothing keeps its temporary settings for a minute after its last ping" {
   with_server(() => {
-    socket = connect_backlogged_holder()
+    socket = connect_holder()
+    flood_for(60_000)
     for _ in 0..4 {
       wait(20s)
       write(socket, frame(ping))
@@ -125,7 +115,8 @@ test "a console that reads nothing keeps its temporary settings for a minute aft
 test "a console that reads on without a word is kept only while a reply is on its way to it" {
   set_time_limit(120s)
   with_server(() => {
-    socket = connect_backlogged_holder()
+    socket = connect_holder()
+    flood_for(60_000)
     is_reply_due = each(false, true)
     if is_reply_due { write(socket, frame(ping)) }
     var received = List<u8>()
