@@ -6,20 +6,11 @@ import ./helpers {
   advance_by, ask, dense_noise, ok, ping, receive, send_bytes, status, subscribe, tell,
   temporary_90, with_server,
 }
-import ./socket_helpers { connect_holder, flood_for, flood_late_in_the_minute, write }
+import ./socket_helpers {
+  Traffic, connect_holder, flood_for, flood_late_in_the_minute, make_traffic, write,
+}
 
 with scenarios
-
-type Traffic = quiet | trickle | flood
-
-// Each of the last two is more than a connection holds.
-fn make_traffic(traffic: Traffic) {
-  match traffic {
-    :quiet => {}
-    :trickle => for _ in 0..5 { tell("b", advance_by(1000)) }
-    :flood => tell("b", advance_by(7000))
-  }
-}
 
 test "a console that's silent for a minute is disconnected" {
   with_server(() => {

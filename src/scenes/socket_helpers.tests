@@ -1,19 +1,11 @@
 // A named console can't write without reading. So the scenes in which a console reads slowly, or
 // not at all, give it a socket of its own.
 import net
-import server/scenarios { wait }
+import server/scenarios { close, wait }
 import ../protocol { frame }
 import ./helpers {
-  advance_by, bodies_of, counts, dense_noise, events_in_order, subscribe, tell, temporary_90,
+  advance_by, bodies_of, counts, dense_noise, events_in_order, ping, subscribe, tell, temporary_90,
 }
-
-pub type Ending =
-  | reverts
-  | hangs_up
-  | hangs_up_mid_frame
-  | falls_silent
-  | stalls_mid_frame
-  | babbles
 
 // Connects a console that subscribes and holds temporary settings.
 pub fn connect_holder() -> net.Conn {
@@ -66,4 +58,40 @@ pub fn flood_for(duration_ms: Int) {
 pub fn flood_late_in_the_minute() {
   wait(55s)
   flood_for(10_000)
+}
+
+// How another console advances a bench that has dense noise. All but `quiet` make more events than
+// a connection holds.
+pub table Traffic | advances: Int | duration_ms: Int {
+  quiet           | 0             | 0
+  trickle         | 5             | 1000
+  flood           | 1             | 3500
+  double_flood    | 1             | 7000
+}
+
+// Hangs up afterward, or that console might be dropped as silent before it's next used.
+pub fn make_traffic(traffic: Traffic) {
+  for _ in 0..traffic.advances { tell("b", advance_by(traffic.duration_ms)) }
+  if traffic.advances > 0 { close("b") }
+}
+
+// The ways in which a console may stop sending requests.
+pub table Ending     | closes_its_side: Bool {
+  reverts            | true
+  hangs_up           | true
+  hangs_up_mid_frame | true
+  falls_silent       | false
+  stalls_mid_frame   | false
+  babbles            | false
+  sends_too_much     | false
+}
+
+pub fn Ending.last_bytes(self) -> List<u8> {
+  match self {
+    :reverts => frame(`{"type":"revert"}`)
+    :hangs_up | :falls_silent => []
+    :hangs_up_mid_frame | :stalls_mid_frame => copy frame(ping)[..5]
+    :babbles => concat([frame("hello"), frame(ping)])  // That ping mustn't count.
+    :sends_too_much => frame(ping.pad_end(4097))
+  }
 }

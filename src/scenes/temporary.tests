@@ -6,8 +6,8 @@ import server/scenarios { close, wait, write_bytes }
 import ../protocol { frame }
 import ../timing { Parameters, nominal }
 import ./helpers {
-  advance_by, ask, counters, has_temporary_settings, is_refused, ok, ping, send, send_bytes, status,
-  tell, temporary_90, with_real_clock, with_server,
+  advance_by, ask, counters, has_temporary_settings, is_refused, ok, ping, send_bytes, status, tell,
+  temporary_90, with_real_clock, with_server,
 }
 import ./socket_helpers { Ending, connect_holder, flood_for, hang_up, write }
 
@@ -46,11 +46,10 @@ test "temporary settings revert at the next beat, however their console leaves" 
     expect status().active == Parameters { av_delay_ms: 200, lower_rate_bpm: 90 }
 
     ending = each(Ending.all)
-    if ending is :hangs_up_mid_frame | :stalls_mid_frame { _ = send_bytes("a", frame(ping)[..5]) }
+    _ = send_bytes("a", ending.last_bytes())
     match ending {
-      :reverts => tell("a", `{"type":"revert"}`)
+      :reverts | :babbles | :sends_too_much => {}  // These need no hang-up.
       :hangs_up | :hangs_up_mid_frame => close("a")
-      :babbles => _ = send("a", "hello")
       :falls_silent | :stalls_mid_frame => for _ in 0..2 {
         wait(31s)
         tell("observer", ping)
@@ -112,10 +111,8 @@ test "temporary settings are free as soon as the server has closed, however the 
     if each(false, true) { flood_for(5000) }
 
     ending = each(Ending.all)
-    if ending is :hangs_up_mid_frame | :stalls_mid_frame { write(socket, frame(ping)[..5]) }
-    if ending is :reverts { write(socket, frame(`{"type":"revert"}`)) }
-    if ending is :babbles { write(socket, frame(each("hello", ping.pad_end(4097)))) }
-    if ending is :reverts | :hangs_up | :hangs_up_mid_frame { Net.shutdown(socket) }
+    write(socket, ending.last_bytes())
+    if ending.closes_its_side { Net.shutdown(socket) }
     if ending is :falls_silent | :stalls_mid_frame { wait(59s) }
 
     // The next console has connected already, so that its request takes no time to arrive.

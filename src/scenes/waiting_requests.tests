@@ -1,13 +1,13 @@
 // A console that keeps sending requests is kept, even while they wait behind events that it hasn't
 // read.
-import server/scenarios { close, wait }
+import server/scenarios { wait }
 import ../protocol { frame }
 import ./helpers {
   advance_by, dense_noise, has_temporary_settings, ping, status, tell, with_server,
 }
 import ./socket_helpers {
-  connect_holder, expect_whole_stream, flood_for, flood_late_in_the_minute, hang_up, read_some,
-  read_until_ok, write,
+  Ending, Traffic, connect_holder, expect_whole_stream, flood_for, flood_late_in_the_minute,
+  hang_up, make_traffic, read_some, read_until_ok, write,
 }
 
 with scenarios
@@ -16,13 +16,18 @@ const twenty_events_size = 1100
 
 type Gap = Int where 1 <= it <= 59
 type RequestSize = Int where 40 <= it <= 4096
-type Flood = no_flood | by_another | by_itself
 
-// What a console does from one whole request to the next. A flood is more than a connection holds.
-data Round { gap_seconds: Gap, flood: Flood, size: RequestSize, sent_early: u8, read_size: u16? }
+// What happens from one of a console's whole requests to the next.
+data Round {
+  gap_seconds: Gap,
+  traffic: Traffic,
+  asks_for_flood: Bool,  // The request is an advance, and not a ping.
+  size: RequestSize,
+  sent_early: u8,
+  read_size: u16?,
+}
 
 type Rounds = List<Round> where it.size <= 6
-type Parting = catches_up | falls_silent | stalls_mid_frame | babbles
 
 fn repeated(bytes: [u8], count: Size) -> List<u8> {
   List.filled(count, copy bytes).flat_map(part => part)
@@ -133,7 +138,7 @@ test "a console that reads on without a word is kept only while a reply is on it
 
 test "a console is kept for just as long as it sends whole requests, whatever it reads" (
   rounds: Rounds,
-  parting: Parting,
+  ending: Ending,
 ) {
   set_time_limit(120s)
   with_server(() => {
@@ -141,14 +146,11 @@ test "a console is kept for just as long as it sends whole requests, whatever it
     var received = List<u8>(), asked_at = Clock.monotonic()
     tell("noise", dense_noise)
     for round in rounds {
-      text = if round.flood is :by_itself { advance_by(3500) } else { ping }
+      text = if round.asks_for_flood { advance_by(Traffic.flood.duration_ms) } else { ping }
       request = frame(text.pad_end(round.size))
       split = min(Int(round.sent_early), request.size - 1)
       write(socket, request[..split])
-      if round.flood is :by_another {
-        tell("b", advance_by(3500))
-        close("b")
-      }
+      make_traffic(round.traffic)
 
       read_some(socket, edit received, round.read_size else 0)
       wait(asked_at + 1s * round.gap_seconds - Clock.monotonic())
@@ -157,16 +159,16 @@ test "a console is kept for just as long as it sends whole requests, whatever it
       asked_at = Clock.monotonic()
     }
 
-    if parting is :catches_up {
+    if ending.closes_its_side {
+      write(socket, ending.last_bytes())
       hang_up(socket, edit received)
       expect not has_temporary_settings()
-      return expect_whole_stream(received, replies: 2 + rounds.size)
+      return expect_whole_stream(received, replies: 2 + rounds.size + Int(ending is :reverts))
     }
 
     wait(asked_at + 59s - Clock.monotonic())
     expect has_temporary_settings()
-    if parting is :stalls_mid_frame { write(socket, frame(ping)[..5]) }
-    if parting is :babbles { write(socket, concat([frame("hello"), frame(ping)])) }
+    write(socket, ending.last_bytes())
     wait(asked_at + 61s - Clock.monotonic())
     expect not has_temporary_settings()
   })
