@@ -42,6 +42,38 @@ test "a refused program changes nothing, not even its valid part" {
   })
 }
 
+test "settings that break several rules are refused for just one, and always the same one" {
+  with_server(() => {
+    atrial_message = "atrial_blanking_ms plus noise_window_ms must fit in atrial_refractory_ms"
+    (fields, message) = each(
+      (
+        `"lower_rate_bpm":130,"crosstalk_blanking_ms":200`,
+        "lower_rate_bpm must be below upper_rate_bpm",
+      ),
+      (
+        `"far_field_blanking_ms":200,"noise_window_ms":100`,
+        "far_field_blanking_ms plus noise_window_ms must fit in atrial_refractory_ms",
+      ),
+      (
+        `"atrial_blanking_ms":200,"ventricular_blanking_ms":200,"noise_window_ms":100`,
+        atrial_message,
+      ),
+      (
+        `"lower_rate_bpm":120,"upper_rate_bpm":140,"av_delay_ms":220,"atrial_refractory_ms":200,`
+          + `"atrial_blanking_ms":150,"far_field_blanking_ms":200,"noise_window_ms":100`,
+        atrial_message,
+      ),
+      (
+        `"upper_rate_bpm":210,"mode_switch_rate_bpm":250,"av_delay_ms":100,`
+          + `"atrial_refractory_ms":100,"ventricular_blanking_ms":200,"noise_window_ms":100`,
+        atrial_message,
+      ),
+    )
+    expect ask("a", "\{\"type\":\"program\",{fields}}")
+      == "\{\"type\":\"error\",\"code\":\"contradiction\",\"message\":\"{message}\"}"
+  })
+}
+
 test "of two programs that contradict each other and arrive at once, only one is accepted" {
   with_server(() => {
     requests = [`{"type":"program","lower_rate_bpm":100}`, `{"type":"program","upper_rate_bpm":90}`]
@@ -89,31 +121,35 @@ test "blanking and a noise window may just fill a refractory period, and a refus
 
 test "settings under which blanking would hold a noise window open for good are refused" {
   with_server(() => {
-    (fields, blanking, accepted_ms) = each(
+    (fields, blanking, accepted_ms, limit) = each(
       // Pacing at the lower rate would deafen the ventricle,
       (
         `"lower_rate_bpm":150,"upper_rate_bpm":160,"atrial_refractory_ms":200,`
           + `"crosstalk_blanking_ms":60`,
         "ventricular_blanking_ms",
         200,
+        "the lower rate's interval",
       ),
       // or the atrium.
       (
         `"lower_rate_bpm":120,"upper_rate_bpm":140,"av_delay_ms":220,"atrial_refractory_ms":200,`
-          + `"atrial_blanking_ms":150`,
+          + `"atrial_blanking_ms":100`,
         "far_field_blanking_ms",
         170,
+        "atrial_refractory_ms",
       ),
       // Pacing at the upper rate would deafen the ventricle.
       (
         `"upper_rate_bpm":210,"mode_switch_rate_bpm":250,"av_delay_ms":100,`
-          + `"atrial_refractory_ms":100`,
+          + `"atrial_refractory_ms":150`,
         "ventricular_blanking_ms",
         200,
+        "ventricular_refractory_ms",
       ),
     )
     start = "\{\"type\":\"program\",{fields},\"{blanking}\":"
-    expect is_refused(ask("a", "{start}200,\"noise_window_ms\":100}"), "contradiction")
+    reply = ask("a", "{start}200,\"noise_window_ms\":100}")
+    expect is_refused(reply, "contradiction") and reply.contains(blanking) and reply.contains(limit)
     tell("a", "{start}{accepted_ms},\"noise_window_ms\":30}")
   })
 }
