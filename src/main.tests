@@ -1,15 +1,24 @@
-// Scenes of the server as a whole: its clock and its shutdown. The other subjects are in scenes/.
+// Scenes of the server as a whole: its start, clock and shutdown. The other subjects are in
+// scenes/.
 import sim
 import tasks
-import server/scenarios { checkpoint, send_sigterm, wait, write_bytes }
+import server/scenarios { checkpoint, run_command, send_sigterm, wait, write_bytes }
 import ./protocol { frame }
 import ./scenes/helpers {
-  advance_by, ask, bodies_of, dense_noise, is_refused, ok, ping, receive, status, subscribe, tell,
-  with_real_clock, with_server,
+  advance_by, ask, bodies_of, dense_noise, events_over, is_refused, ok, ping, receive, status,
+  subscribe, tell, with_real_clock, with_server, with_subscriber,
 }
 import ./scenes/socket_helpers { connect_holder, flood_for }
 
 with scenarios
+
+test "a server exits with 2 for a bad option, and with 1 for an address that's in use" {
+  with_subscriber(() => {
+    expect run_command("--listen 127.0.0.1:8091 --clock fast").exit_code == 2
+    expect run_command("--listen 127.0.0.1:8090").exit_code == 1
+    expect events_over(1000) == "800 AS, 940 VS"
+  })
+}
 
 test "a real clock runs by itself, and can't be advanced" {
   with_real_clock(() => {

@@ -1,6 +1,9 @@
 // The requests that change or disturb the heart, and the counters that show what came of them.
 import server/scenarios
-import ./helpers { advance_by, ask, counters, is_refused, status, tell, with_server }
+import ../heart { Rhythm }
+import ./helpers {
+  advance_by, ask, counters, events_over, is_refused, status, tell, with_server, with_subscriber,
+}
 
 with scenarios
 
@@ -30,6 +33,16 @@ test "a blocked heart's ventricle is paced after each atrial beat" {
     tell("a", advance_by(6150))
     expect counters() == "AS=10 VP=10"
     expect status().heart.sinus_interval_ms == 600
+  })
+}
+
+test "a field that set_heart leaves out goes back to its default" {
+  with_subscriber(() => {
+    tell("a", `{"type":"set_heart","sinus_interval_ms":600,"av_block":true}`)
+    tell("a", `{"type":"set_heart","av_conduction_ms":100}`)
+    expect status().heart
+      == Rhythm { sinus_interval_ms: 800, av_conduction_ms: 100, av_block: false }
+    expect events_over(2000) == "800 AS, 900 VS, 1600 AS, 1700 VS"
   })
 }
 

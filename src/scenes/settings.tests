@@ -27,6 +27,23 @@ test "programmed settings wait for the next ventricular beat" {
   })
 }
 
+test "a change builds on the last one, even before that has taken effect" {
+  with_subscriber(() => {
+    tell("a", `{"type":"program","upper_rate_bpm":140}`)
+    tell("a", `{"type":"program","lower_rate_bpm":130}`)
+    expect events_over(1900) == "800 AS, 940 VS, 940 SET, 1251 AP, 1391 VS, 1702 AP, 1842 VS"
+  })
+}
+
+test "a change that's undone before the next beat leaves nothing pending" {
+  with_subscriber(() => {
+    tell("a", `{"type":"program","lower_rate_bpm":90}`)
+    tell("a", `{"type":"program","lower_rate_bpm":60}`)
+    expect not status().pending
+    expect events_over(1000) == "800 AS, 940 VS"
+  })
+}
+
 test "a refused program changes nothing, not even its valid part" {
   with_server(() => {
     before = status()

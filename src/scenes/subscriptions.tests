@@ -6,7 +6,7 @@ import ../events { Label }
 import ../protocol { frame }
 import ./helpers {
   advance_by, bodies_of, counters, dense_noise, events_in_order, ping, receive, send, send_bytes,
-  subscribe, tell, with_server,
+  subscribe, tell, with_server, with_subscriber,
 }
 
 with scenarios
@@ -26,6 +26,28 @@ test "a subscriber gets the events since it subscribed, before the reply that th
     tell("b", `{"type":"unsubscribe"}`)
     expect send("a", advance_by(140)).size == 2
     expect receive("b").is_empty()
+  })
+}
+
+test "a console that comes back to its subscription skips the events between, with no gap" {
+  with_subscriber(() => {
+    expect send("a", advance_by(1000)) == [
+      `{"type":"event","seq":0,"at_ms":800,"label":"AS"}`,
+      `{"type":"event","seq":1,"at_ms":940,"label":"VS"}`,
+      `{"type":"ok","at_ms":1000}`,
+    ]
+
+    tell("a", `{"type":"unsubscribe"}`)
+    tell("a", advance_by(1000))
+    tell("a", `{"type":"clear_counters"}`)
+    tell("a", subscribe)
+    expect send("a", advance_by(1000)) == [
+      `{"type":"event","seq":4,"at_ms":2400,"label":"AS"}`,
+      `{"type":"event","seq":5,"at_ms":2540,"label":"VS"}`,
+      `{"type":"ok","at_ms":3000}`,
+    ]
+
+    expect counters() == "AS=1 VS=1"
   })
 }
 

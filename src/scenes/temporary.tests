@@ -6,8 +6,8 @@ import server/scenarios { close, wait, write_bytes }
 import ../protocol { frame }
 import ../timing { Parameters, nominal }
 import ./helpers {
-  advance_by, ask, counters, has_temporary_settings, is_refused, ok, ping, send_bytes, status, tell,
-  temporary_90, with_real_clock, with_server,
+  advance_by, ask, counters, events_over, has_temporary_settings, is_refused, ok, ping, send_bytes,
+  status, tell, temporary_90, with_real_clock, with_server, with_subscriber,
 }
 import ./socket_helpers { Ending, connect_holder, flood_for, hang_up, write }
 
@@ -27,6 +27,17 @@ test "only their owner can alter temporary settings, and nobody can program bene
     expect is_refused(ask("a", `{"type":"temporary","upper_rate_bpm":80}`), "contradiction")
     expect status().temporary == Parameters { lower_rate_bpm: 90, av_delay_ms: 200 }
     expect status().permanent == nominal
+  })
+}
+
+test "anyone may revert while none are held, and ones that change nothing are held all the same" {
+  with_subscriber(() => {
+    tell("b", `{"type":"revert"}`)
+    tell("a", `{"type":"temporary"}`)
+    held = status()
+    expect held.temporary == held.permanent and not held.pending
+    expect is_refused(ask("b", `{"type":"program"}`), "temporary_in_use")
+    expect events_over(1000) == "800 AS, 940 VS"
   })
 }
 
