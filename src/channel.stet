@@ -19,6 +19,11 @@ pub type Channel {
 
 pub fn Channel.new() -> Channel { Channel {} }
 
+// The latest that the noise window starts from, until the next beat or signal.
+pub spec fn Channel.latest_window_start_ms(self) -> Int {
+  max(@blanked_until_ms, @window_start_ms else @blanked_until_ms)
+}
+
 pub fn Channel.hear(edit self, now_ms: Int, is_refractory: Bool, noise_window_ms: Int) -> Verdict {
   if now_ms < @blanked_until_ms { return :blanked }
   is_noise = @is_window_open(now_ms, noise_window_ms)

@@ -3,12 +3,12 @@
 // A cycle runs from one ventricular beat to the next, and has at most one atrial beat. In the
 // atrial modes it runs from one atrial beat to the next. Each timer is worked out from the time of
 // a beat and the cycle's settings.
-part pacemaker_noise, pacemaker_rules
+part pacemaker_proofs, pacemaker_rules
 
 import ./channel { Channel, Verdict }
 import ./events { Label, Pulses }
 import ./rate_watch { RateWatch }
-import ./timing { Mode, Settings, is_faster_than, is_slower_than }
+import ./timing { Mode, Settings, is_faster_than, is_slower_than, max_blanking_ms }
 
 const safety_window_ms = 110
 
@@ -35,7 +35,11 @@ pub type Pacemaker {
   claim @atrium.last_beat_ms <= @now_ms and @ventricle.last_beat_ms <= @now_ms
   claim @atrial_rate.last_beat_ms <= @now_ms
   claim (@phase is :awaiting_atrium) == (@atrium.last_beat_ms <= @cycle_start_ms())
-  claim max(latest_start_ms(@atrium), latest_start_ms(@ventricle)) <= @now_ms + 200
+
+  // No blanking, and so no noise window's start, is further off than the longest blanking that can
+  // be programmed. The proof that a quiet lead's window closes begins from this.
+  claim max(@atrium.latest_window_start_ms(), @ventricle.latest_window_start_ms())
+    <= @now_ms + max_blanking_ms
 
 // What the pacemaker did in one millisecond.
 pub data Tick {
@@ -227,98 +231,6 @@ pub fn Pacemaker.stepped(self, signals: Pulses, next_settings: Settings) -> (Pac
   var next = copy self
   tick = next.step(signals, next_settings)
   (next, tick)
-}
-
-// A proof, which nothing calls: with or without its blanked signals, a millisecond has the same
-// paces and leaves the whole pacemaker the same, so no timer and no later decision can differ.
-pub fn ignores_blanked_signals(start: Pacemaker, signals: Pulses, next_settings: Settings) -> Bool {
-  claim result
-
-  var disturbed = copy start, quiet = copy start
-  disturbed_tick = disturbed.step(signals, next_settings)
-  unblanked = Pulses {
-    atrium: signals.atrium and disturbed_tick.atrial_signal != :blanked,
-    ventricle: signals.ventricle and disturbed_tick.ventricular_signal != :blanked,
-  }
-
-  quiet_tick = quiet.step(unblanked, next_settings)
-  disturbed == quiet and disturbed_tick.paces == quiet_tick.paces
-}
-
-// Another such proof: whatever comes from a chamber that the mode doesn't sense, the pacemaker is
-// left the same, and the millisecond differs only in reporting those signals.
-pub fn ignores_unsensed_signals(
-  start: Pacemaker,
-  signals: Pulses,
-  next_settings: Settings,
-) -> Bool {
-  claim result
-
-  sensed = Pulses {
-    atrium: signals.atrium and start.settings.pacing_mode is :ddd | :ddi | :aai,
-    ventricle: signals.ventricle and start.settings.pacing_mode is :ddd | :ddi | :vvi,
-  }
-
-  var disturbed = copy start, quiet = copy start
-  var expected = quiet.step(sensed, next_settings)
-  if signals.atrium and not sensed.atrium { expected.atrial_signal = :unsensed }
-  if signals.ventricle and not sensed.ventricle { expected.ventricular_signal = :unsensed }
-  disturbed.step(signals, next_settings) == expected and disturbed == quiet
-}
-
-// A third: if the first of these milliseconds has a `VX`, then whatever signals follow, its cycle
-// gets any ventricular pace that it would have had without that signal, and gets it no later.
-pub fn paces_despite_doubted_signal(start: Pacemaker, inputs: [(Pulses, Settings)]) -> Bool {
-  claim result
-
-  var disturbed = copy start, quiet = copy start
-  for at, (signals, next_settings) in inputs {
-    invariant if at == 0 { disturbed == quiet } else { differs_by_doubt(disturbed, quiet) }
-
-    disturbed_tick = disturbed.step(signals, next_settings)
-    if at == 0 and disturbed_tick.ventricular_signal != :doubted { return true }
-    quiet_signals = Pulses { atrium: signals.atrium, ventricle: signals.ventricle and at > 0 }
-    quiet_tick = quiet.step(quiet_signals, next_settings)
-
-    if disturbed_tick.paces.ventricle or quiet_tick.ventricular_signal == :believed { return true }
-    if quiet_tick.paces.ventricle or disturbed_tick.ventricular_signal == :believed { return false }
-  }
-
-  true
-}
-
-// All that a `VX` leaves behind is a pace that's owed, and a noise window that may close later.
-spec fn differs_by_doubt(disturbed: Pacemaker, quiet: Pacemaker) -> Bool {
-  disturbed.phase is :safety_pacing
-    and quiet.phase is :wary | :safety_pacing
-    and disturbed.now_ms == quiet.now_ms
-    and disturbed.settings == quiet.settings
-    and disturbed.atrium.last_beat_ms == quiet.atrium.last_beat_ms
-    and disturbed.ventricle.last_beat_ms == quiet.ventricle.last_beat_ms
-    and disturbed.ventricle.blanked_until_ms == quiet.ventricle.blanked_until_ms
-    and disturbed.ventricle.window_start_ms is some(start)
-    and (quiet.ventricle.window_start_ms else start) <= start
-}
-
-// A fourth: while the mode stays the same, the score only rises for an atrial signal that's fast
-// when it's timed from the one before. So nothing that the pacemaker does makes a slow atrium fast.
-pub fn scores_only_fast_beats(start: Pacemaker, inputs: [(Pulses, Settings)]) -> Bool {
-  claim result
-
-  var pacemaker = copy start, last_signal_ms = start.now_ms
-  for (signals, next_settings) in inputs {
-    invariant pacemaker.atrial_rate.last_beat_ms <= last_signal_ms <= pacemaker.now_ms
-
-    if next_settings.pacing_mode != pacemaker.settings.pacing_mode { return true }
-    interval_ms = pacemaker.now_ms + 1 - last_signal_ms
-    is_fast = signals.atrium and interval_ms * pacemaker.settings.mode_switch_rate_bpm < 60_000
-    score_before = pacemaker.atrial_rate.score
-    _ = pacemaker.step(signals, next_settings)
-    if pacemaker.atrial_rate.score > score_before and not is_fast { return false }
-    if signals.atrium { last_signal_ms = pacemaker.now_ms }
-  }
-
-  true
 }
 
 // The atrium is paced one AV delay before the ventricle would be. But if the last cycle ended soon

@@ -2,12 +2,13 @@
 import json { Json }
 
 const ms_per_minute = 60_000
+pub const max_blanking_ms = 200
 
 pub type LowerRate = Int where 30 <= it <= 175
 pub type UpperRate = Int where 50 <= it <= 210
 pub type ModeSwitchRate = Int where 100 <= it <= 300
 pub type AvDelay = Int where 30 <= it <= 350
-pub type Blanking = Int where 10 <= it <= 200
+pub type Blanking = Int where 10 <= it <= max_blanking_ms
 pub type Refractory = Int where 100 <= it <= 500
 pub type NoiseWindow = Int where 10 <= it <= 100
 
