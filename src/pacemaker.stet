@@ -3,7 +3,7 @@
 // A cycle runs from one ventricular beat to the next, and has at most one atrial beat. In the
 // atrial modes it runs from one atrial beat to the next. Each timer is worked out from the time of
 // a beat and the cycle's settings.
-part pacemaker_proofs, pacemaker_rules
+part pacemaker_proofs, pacemaker_rules, pacemaker_tick
 
 import ./channel { Channel, Verdict }
 import ./events { Label, Pulses }
@@ -40,22 +40,6 @@ pub type Pacemaker {
   // be programmed. The proof that a quiet lead's window closes begins from this.
   claim max(@atrium.latest_window_start_ms(), @ventricle.latest_window_start_ms())
     <= @now_ms + max_blanking_ms
-
-// What the pacemaker did in one millisecond.
-pub data Tick {
-  atrial_signal: Verdict? = none,
-  ventricular_signal: Verdict? = none,
-  paces: Pulses = Pulses {},
-  starts_mode_switch: Bool = false,
-  ends_mode_switch: Bool = false,
-  has_new_settings: Bool = false,
-}
-
-spec fn Tick.has_atrial_beat(self) -> Bool { @paces.atrium or @atrial_signal == :believed }
-
-spec fn Tick.has_ventricular_beat(self) -> Bool {
-  @paces.ventricle or @ventricular_signal == :believed
-}
 
 // A new pacemaker acts as if both chambers had beaten at 0 ms.
 pub fn Pacemaker.new(settings: Settings) -> Pacemaker {
@@ -327,41 +311,4 @@ fn Pacemaker.begin_mode(edit self, settings: Settings) {
 
   @atrial_rate = RateWatch(@now_ms)
   @phase = :awaiting_atrium
-}
-
-table atrial_label(verdict: Verdict) -> Label {
-  :believed   => :atrial_sense
-  :refractory => :atrial_refractory
-  :noise      => :atrial_noise
-  :blanked    => :atrial_blanked
-  :unsensed   => :atrial_unsensed
-  :doubted    => panic("the atrium has no safety window")
-}
-
-table ventricular_label(verdict: Verdict) -> Label {
-  :believed   => :ventricular_sense
-  :refractory => :ventricular_refractory
-  :noise      => :ventricular_noise
-  :blanked    => :ventricular_blanked
-  :unsensed   => :ventricular_unsensed
-  :doubted    => :ventricular_doubted
-}
-
-// Lists what happened, in order.
-pub fn Tick.labels(self) -> List<Label> {
-  claim result == @labels_due()
-  claim result.has(:atrial_pace) == @paces.atrium
-  claim result.has(:ventricular_pace) == @paces.ventricle
-  claim result.has(:atrial_sense) == (@atrial_signal == :believed)
-  claim result.has(:ventricular_sense) == (@ventricular_signal == :believed)
-
-  var labels = List<Label>()
-  if @atrial_signal is some(verdict) { labels.push(atrial_label(verdict)) }
-  if @ventricular_signal is some(verdict) { labels.push(ventricular_label(verdict)) }
-  if @paces.atrium { labels.push(:atrial_pace) }
-  if @paces.ventricle { labels.push(:ventricular_pace) }
-  if @starts_mode_switch { labels.push(:mode_switch_on) }
-  if @ends_mode_switch { labels.push(:mode_switch_off) }
-  if @has_new_settings { labels.push(:settings_changed) }
-  labels
 }
