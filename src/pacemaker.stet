@@ -13,11 +13,11 @@ import ./timing { Mode, Settings, is_faster_than, is_slower_than, max_blanking_m
 const safety_window_ms = 110
 
 type Phase =
-  | awaiting_atrium  // The cycle has had no atrial beat yet.
-  | tracking         // The ventricle is to follow an atrial beat that was sensed.
-  | at_lower_rate    // The atrium has beaten, and the ventricle is paced at the lower rate.
-  | wary             // The same, but the atrium was paced, and that opened a safety window.
-  | safety_pacing    // A signal came in that window, so the ventricle is paced when it's over.
+  | awaiting_atrium       // The cycle has had no atrial beat yet.
+  | tracking              // The ventricle is to follow an atrial beat that was sensed.
+  | at_lower_rate         // The atrium has beaten, and the ventricle is paced at the lower rate.
+  | safety_window_opened  // The same, but the atrium was paced, and that opened a safety window.
+  | safety_pace_owed      // A signal came in that window, so the ventricle is paced when it's over.
 
 pub type Pacemaker {
   pub readonly now_ms: Int = 0,
@@ -28,12 +28,12 @@ pub type Pacemaker {
   phase: Phase = :awaiting_atrium,
 }
   claim if @phase is :tracking { @mode() is :ddd }
-  claim if @phase is :wary | :safety_pacing {
+  claim if @phase is :safety_window_opened | :safety_pace_owed {
     @settings.safety_pacing and @settings.pacing_mode is :ddd | :ddi | :doo
   }
   claim if @settings.pacing_mode is not :ddd { @atrial_rate.score == 0 }
   claim @atrium.last_beat_ms <= @now_ms and @ventricle.last_beat_ms <= @now_ms
-  claim @atrial_rate.last_beat_ms <= @now_ms
+  claim @atrial_rate.last_sensed_ms <= @now_ms
   claim (@phase is :awaiting_atrium) == (@atrium.last_beat_ms <= @cycle_start_ms())
 
   // No blanking, and so no noise window's start, is further off than the longest blanking that can
@@ -50,7 +50,7 @@ pub fn Pacemaker.new(settings: Settings) -> Pacemaker {
   claim result.atrium.window_start_ms is none and result.ventricle.window_start_ms is none
   claim result.mode() == settings.pacing_mode
     and result.atrial_rate.score == 0
-    and result.atrial_rate.last_beat_ms == 0
+    and result.atrial_rate.last_sensed_ms == 0
 
   var pacemaker = Pacemaker { settings }
   pacemaker.begin_mode(settings)
@@ -110,7 +110,7 @@ pub fn Pacemaker.step(edit self, signals: Pulses, next_settings: Settings) -> Ti
   // no longer, unless the cycle has had a `VX`.
   claim if result.paces.ventricle and ((old self).mode() is not :ddd or result.starts_mode_switch) {
     is_slower_than(old @settings.lower_rate_bpm, @now_ms + 1 - old @ventricle.last_beat_ms)
-      or (old self).has_doubted_in_cycle()
+      or (old self).owes_safety_pace()
   }
 
   // A sensed chamber's signal is reported as blanked just when sensing is off.
@@ -137,11 +137,11 @@ pub fn Pacemaker.step(edit self, signals: Pulses, next_settings: Settings) -> Ti
     result.has_atrial_beat() or (old self).has_atrial_beat_in_cycle()
   }
 
-  // A signal is doubted just when it's in a safety window, and would otherwise have been believed.
+  // A signal is `VX` just when it's in a safety window, and would otherwise have been believed.
   claim follows_safety_window_rules(old self, result, self)
 
   // Whatever those rules say, a cycle has no `VX` with safety pacing off, or outside DDD and DDI.
-  claim if result.ventricular_signal == :doubted {
+  claim if result.ventricular_signal == :in_safety_window {
     old @settings.safety_pacing and old @settings.pacing_mode is :ddd | :ddi
   }
 
@@ -157,7 +157,7 @@ pub fn Pacemaker.step(edit self, signals: Pulses, next_settings: Settings) -> Ti
   // noisy.
   claim if result.starts_mode_switch {
     (result.atrial_signal == :believed or result.atrial_signal == :refractory)
-      and is_faster_than(old @settings.upper_rate_bpm, @now_ms - old @atrial_rate.last_beat_ms)
+      and is_faster_than(old @settings.upper_rate_bpm, @now_ms - old @atrial_rate.last_sensed_ms)
   }
 
   // The settings change as a whole, at the beat that ends a cycle and at no other time.
@@ -234,8 +234,8 @@ fn Pacemaker.ventricular_pace_due_ms(self) -> Int {
   latest = @ventricle.last_beat_ms + @settings.lower_interval_ms()
   match @phase {
     :tracking => (@atrium.last_beat_ms + @settings.av_delay_ms).clamp(earliest, latest)
-    :safety_pacing => (@atrium.last_beat_ms + safety_window_ms).clamp(earliest, latest)
-    :awaiting_atrium | :at_lower_rate | :wary => latest
+    :safety_pace_owed => (@atrium.last_beat_ms + safety_window_ms).clamp(earliest, latest)
+    :awaiting_atrium | :at_lower_rate | :safety_window_opened => latest
   }
 }
 
@@ -266,15 +266,16 @@ fn Pacemaker.hear_ventricle(edit self) -> Verdict {
   is_refractory = @now_ms < @ventricle.last_beat_ms + @settings.ventricular_refractory_ms
   verdict = @ventricle.hear(@now_ms, is_refractory, @settings.noise_window_ms)
   if verdict is :believed and @is_safety_window_open() {
-    @phase = :safety_pacing
-    return :doubted
+    @phase = :safety_pace_owed
+    return :in_safety_window
   }
 
   verdict
 }
 
 fn Pacemaker.is_safety_window_open(self) -> Bool {
-  @phase is :wary | :safety_pacing and @now_ms < @atrium.last_beat_ms + safety_window_ms
+  @phase is :safety_window_opened | :safety_pace_owed
+    and @now_ms < @atrium.last_beat_ms + safety_window_ms
 }
 
 fn Pacemaker.pace_atrium(edit self, beat_settings: Settings) {
@@ -284,7 +285,7 @@ fn Pacemaker.pace_atrium(edit self, beat_settings: Settings) {
   @ventricle.blank(@now_ms, beat_settings.crosstalk_blanking_ms, beat_settings.noise_window_ms)
   if @settings.pacing_mode is :ddd { @atrial_rate.count_pace() }
   if @settings.pacing_mode.paces_ventricle {
-    @phase = if @settings.safety_pacing { :wary } else { :at_lower_rate }
+    @phase = if @settings.safety_pacing { :safety_window_opened } else { :at_lower_rate }
   }
 }
 

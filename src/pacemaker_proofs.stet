@@ -41,15 +41,15 @@ pub fn ignores_unsensed_signals(
 
 // If the first of these milliseconds has a `VX`, then whatever signals follow, its cycle gets any
 // ventricular pace that it would have had without that signal, and gets it no later.
-pub fn paces_despite_doubted_signal(start: Pacemaker, inputs: [(Pulses, Settings)]) -> Bool {
+pub fn paces_despite_vx(start: Pacemaker, inputs: [(Pulses, Settings)]) -> Bool {
   claim result
 
   var disturbed = copy start, quiet = copy start
   for at, (signals, next_settings) in inputs {
-    invariant if at == 0 { disturbed == quiet } else { differs_by_doubt(disturbed, quiet) }
+    invariant if at == 0 { disturbed == quiet } else { differs_only_by_vx(disturbed, quiet) }
 
     disturbed_tick = disturbed.step(signals, next_settings)
-    if at == 0 and disturbed_tick.ventricular_signal != :doubted { return true }
+    if at == 0 and disturbed_tick.ventricular_signal != :in_safety_window { return true }
     quiet_signals = Pulses { atrium: signals.atrium, ventricle: signals.ventricle and at > 0 }
     quiet_tick = quiet.step(quiet_signals, next_settings)
 
@@ -61,9 +61,9 @@ pub fn paces_despite_doubted_signal(start: Pacemaker, inputs: [(Pulses, Settings
 }
 
 // All that a `VX` leaves behind is a pace that's owed, and a noise window that may close later.
-spec fn differs_by_doubt(disturbed: Pacemaker, quiet: Pacemaker) -> Bool {
-  disturbed.phase is :safety_pacing
-    and quiet.phase is :wary | :safety_pacing
+spec fn differs_only_by_vx(disturbed: Pacemaker, quiet: Pacemaker) -> Bool {
+  disturbed.phase is :safety_pace_owed
+    and quiet.phase is :safety_window_opened | :safety_pace_owed
     and disturbed.now_ms == quiet.now_ms
     and disturbed.settings == quiet.settings
     and disturbed.atrium.last_beat_ms == quiet.atrium.last_beat_ms
@@ -80,7 +80,7 @@ pub fn scores_only_fast_beats(start: Pacemaker, inputs: [(Pulses, Settings)]) ->
 
   var pacemaker = copy start, last_signal_ms = start.now_ms
   for (signals, next_settings) in inputs {
-    invariant pacemaker.atrial_rate.last_beat_ms <= last_signal_ms <= pacemaker.now_ms
+    invariant pacemaker.atrial_rate.last_sensed_ms <= last_signal_ms <= pacemaker.now_ms
 
     if next_settings.pacing_mode != pacemaker.settings.pacing_mode { return true }
     interval_ms = pacemaker.now_ms + 1 - last_signal_ms
@@ -104,7 +104,7 @@ pub type Lead = atrial | ventricular
 pub fn hears_steady_rhythm(start: Pacemaker, lead: Lead, inputs: [Pulses]) -> Bool {
   claim result
 
-  if start.is_window_open(lead) { return true }
+  if start.is_noise_window_open_next(lead) { return true }
   var pacemaker = copy start, last_signal_ms = start.now_ms - 100
   for signals in inputs {
     invariant pacemaker.settings == start.settings
@@ -113,7 +113,7 @@ pub fn hears_steady_rhythm(start: Pacemaker, lead: Lead, inputs: [Pulses]) -> Bo
     if carries_signal(signals, lead) {
       // No heart beats again within 100 ms.
       at_ms = pacemaker.now_ms + 1
-      if at_ms - last_signal_ms < 100 or not pacemaker.is_past_refractory(lead) { return true }
+      if at_ms - last_signal_ms < 100 or not pacemaker.is_past_refractory_next(lead) { return true }
       last_signal_ms = at_ms
     }
 
@@ -139,7 +139,7 @@ pub fn closes_window_on_quiet_lead(start: Pacemaker, lead: Lead, inputs: [Pulses
     _ = pacemaker.step(signals, start.settings)
   }
 
-  pacemaker.now_ms - start.now_ms < 1000 or not pacemaker.is_window_open(lead)
+  pacemaker.now_ms - start.now_ms < 1000 or not pacemaker.is_noise_window_open_next(lead)
 }
 
 fn carries_signal(signals: Pulses, lead: Lead) -> Bool {
@@ -151,12 +151,12 @@ fn Pacemaker.channel(self, lead: Lead) -> Channel {
 }
 
 // Whether the lead's noise window is open in the next millisecond.
-fn Pacemaker.is_window_open(self, lead: Lead) -> Bool {
+fn Pacemaker.is_noise_window_open_next(self, lead: Lead) -> Bool {
   @channel(lead).window_start_ms is some(start) and @now_ms + 1 - start < @settings.noise_window_ms
 }
 
 // Whether the chamber's refractory period is over in the next millisecond.
-fn Pacemaker.is_past_refractory(self, lead: Lead) -> Bool {
+fn Pacemaker.is_past_refractory_next(self, lead: Lead) -> Bool {
   cycle_ms = @now_ms + 1 - @cycle_start_ms()
   match lead {
     :atrial => @phase is :awaiting_atrium and cycle_ms >= @settings.atrial_refractory_ms
@@ -167,12 +167,12 @@ fn Pacemaker.is_past_refractory(self, lead: Lead) -> Bool {
 // A window that's open was started by the latest beat's blanking, or else by a `VX`.
 spec fn Pacemaker.will_hear_next_beat(self, lead: Lead, last_signal_ms: Int) -> Bool {
   start_ms = @channel(lead).latest_window_start_ms()
-  not @is_window_open(lead) or match lead {
+  not @is_noise_window_open_next(lead) or match lead {
     :atrial => start_ms + @settings.noise_window_ms
       <= max(@atrium.last_beat_ms, @cycle_began_ms()) + @settings.atrial_refractory_ms
     :ventricular => @senses_ventricle()
       and (start_ms <= @ventricle.last_beat_ms + @settings.ventricular_blanking_ms
-        or (@has_doubted_in_cycle() and start_ms <= last_signal_ms <= @now_ms))
+        or (@owes_safety_pace() and start_ms <= last_signal_ms <= @now_ms))
   }
 }
 
@@ -184,7 +184,7 @@ spec fn Pacemaker.is_closing_window(self, lead: Lead, quiet_from_ms: Int) -> Boo
     :ventricular => (@settings.crosstalk_blanking_ms, @settings.ventricular_blanking_ms)
   }
 
-  not @is_window_open(lead)
+  not @is_noise_window_open_next(lead)
     or (@ventricle.last_beat_ms <= quiet_from_ms + (if @is_in_atrial_mode() { 0 } else { 600 })
       and @channel(lead).latest_window_start_ms() <= max(
         quiet_from_ms + 200,

@@ -43,7 +43,7 @@ spec fn is_judged_right(
     some(:blanked) => has_signal and is_sensed and not is_heard
     some(:noise) => is_heard and is_noise
     some(:refractory) => is_heard and not is_noise and is_refractory
-    some(:believed | :doubted) => is_heard and not is_noise and not is_refractory
+    some(:believed | :in_safety_window) => is_heard and not is_noise and not is_refractory
   }
 }
 
@@ -75,23 +75,26 @@ spec fn follows_sensing_rules(before: Pacemaker, signals: Pulses, tick: Tick) ->
     )
 }
 
-spec fn Pacemaker.has_opened_safety_window(self) -> Bool { @phase is :wary | :safety_pacing }
+spec fn Pacemaker.has_opened_safety_window(self) -> Bool {
+  @phase is :safety_window_opened | :safety_pace_owed
+}
 
-spec fn Pacemaker.has_doubted_in_cycle(self) -> Bool { @phase is :safety_pacing }
+spec fn Pacemaker.owes_safety_pace(self) -> Bool { @phase is :safety_pace_owed }
 
 // With safety pacing on, an atrial pace opens a window of 110 ms, in which a ventricular signal is
-// doubted and not believed. Neither the window nor the doubt outlasts the cycle.
+// `VX` and not believed. A safety pace is then owed. Neither that nor the window outlasts the
+// cycle.
 spec fn follows_safety_window_rules(before: Pacemaker, tick: Tick, after: Pacemaker) -> Bool {
   is_open = before.has_opened_safety_window() and after.now_ms - before.atrium.last_beat_ms < 110
   opens = tick.paces.atrium and before.settings.safety_pacing
-  doubts = tick.ventricular_signal == :doubted
+  is_vx = tick.ventricular_signal == :in_safety_window
   goes_on = not ends_cycle(before, tick)
 
-  tick.atrial_signal != :doubted
-    and (if is_open { tick.ventricular_signal != :believed } else { not doubts })
+  tick.atrial_signal != :in_safety_window
+    and (if is_open { tick.ventricular_signal != :believed } else { not is_vx })
     and after.has_opened_safety_window()
       == (goes_on and (opens or before.has_opened_safety_window()))
-    and after.has_doubted_in_cycle() == (goes_on and (doubts or before.has_doubted_in_cycle()))
+    and after.owes_safety_pace() == (goes_on and (is_vx or before.owes_safety_pace()))
 }
 
 // The blanking of the beat that ends a cycle goes by the new settings.
@@ -186,7 +189,7 @@ spec fn follows_pacing_rules(before: Pacemaker, tick: Tick, after: Pacemaker) ->
     and settings.pacing_mode is :ddd
     and not is_switch_due(before, tick)
   is_wanted_early = (is_following and atrial_wait_ms >= settings.av_delay_ms)
-    or (before.has_doubted_in_cycle() and atrial_wait_ms >= 110)
+    or (before.owes_safety_pace() and atrial_wait_ms >= 110)
   is_ventricle_due = (is_wait_up and not before.is_in_atrial_mode())
     or (is_wanted_early and not is_faster_than(settings.upper_rate_bpm, cycle_ms))
 
@@ -199,7 +202,7 @@ spec fn follows_pacing_rules(before: Pacemaker, tick: Tick, after: Pacemaker) ->
 // slower one, or an `AP`, takes 1 off, except that a slow `AR` is ignored unless the mode is
 // switched. Each `AS` or `AR` is timed from the last of those two, or from the mode's start.
 spec fn points_due(before: Pacemaker, tick: Tick) -> Int {
-  interval_ms = before.now_ms + 1 - before.atrial_rate.last_beat_ms
+  interval_ms = before.now_ms + 1 - before.atrial_rate.last_sensed_ms
   is_fast = is_faster_than(before.settings.mode_switch_rate_bpm, interval_ms)
   match tick.atrial_signal {
     _ if before.settings.pacing_mode is not :ddd => 0
@@ -207,7 +210,7 @@ spec fn points_due(before: Pacemaker, tick: Tick) -> Int {
     some(:believed | :refractory) if is_fast => 1
     some(:believed) => -1
     some(:refractory) => if before.atrial_rate.is_racing { -1 } else { 0 }
-    some(:noise | :blanked | :unsensed | :doubted) | none => 0
+    some(:noise | :blanked | :unsensed | :in_safety_window) | none => 0
   }
 }
 
@@ -233,7 +236,7 @@ spec fn follows_mode_switch_rules(before: Pacemaker, tick: Tick, after: Pacemake
     or (before.settings.pacing_mode is :ddd and tick.atrial_signal is some(:believed | :refractory))
 
   watch.score == (if is_fresh { 0 } else { score_due(before, tick) })
-    and watch.last_beat_ms == (if is_timed_anew { after.now_ms } else { was.last_beat_ms })
+    and watch.last_sensed_ms == (if is_timed_anew { after.now_ms } else { was.last_sensed_ms })
     and after.mode() == (if is_due and not is_fresh { :ddi } else { after.settings.pacing_mode })
     and tick.starts_mode_switch == (is_due and not was.is_racing)
     and tick.ends_mode_switch == (if is_due { is_fresh } else { was.is_racing })
@@ -251,7 +254,7 @@ pub spec fn Tick.labels_due(self) -> [Label] {
     + label_if(@ventricular_signal == :noise, :ventricular_noise)
     + label_if(@ventricular_signal == :blanked, :ventricular_blanked)
     + label_if(@ventricular_signal == :unsensed, :ventricular_unsensed)
-    + label_if(@ventricular_signal == :doubted, :ventricular_doubted)
+    + label_if(@ventricular_signal == :in_safety_window, :ventricular_in_safety_window)
     + label_if(@paces.atrium, :atrial_pace)
     + label_if(@paces.ventricle, :ventricular_pace)
     + label_if(@starts_mode_switch, :mode_switch_on)

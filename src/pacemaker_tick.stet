@@ -17,21 +17,21 @@ spec fn Tick.has_ventricular_beat(self) -> Bool {
 }
 
 table atrial_label(verdict: Verdict) -> Label {
-  :believed   => :atrial_sense
-  :refractory => :atrial_refractory
-  :noise      => :atrial_noise
-  :blanked    => :atrial_blanked
-  :unsensed   => :atrial_unsensed
-  :doubted    => panic("the atrium has no safety window")
+  :believed         => :atrial_sense
+  :refractory       => :atrial_refractory
+  :noise            => :atrial_noise
+  :blanked          => :atrial_blanked
+  :unsensed         => :atrial_unsensed
+  :in_safety_window => panic("the atrium has no safety window")
 }
 
 table ventricular_label(verdict: Verdict) -> Label {
-  :believed   => :ventricular_sense
-  :refractory => :ventricular_refractory
-  :noise      => :ventricular_noise
-  :blanked    => :ventricular_blanked
-  :unsensed   => :ventricular_unsensed
-  :doubted    => :ventricular_doubted
+  :believed         => :ventricular_sense
+  :refractory       => :ventricular_refractory
+  :noise            => :ventricular_noise
+  :blanked          => :ventricular_blanked
+  :unsensed         => :ventricular_unsensed
+  :in_safety_window => :ventricular_in_safety_window
 }
 
 // Lists what happened, in order.

@@ -9,18 +9,18 @@ const full_score = 8
 pub type Score = Int where 0 <= it <= full_score
 
 pub type RateWatch {
-  pub readonly last_beat_ms: Int,  // the last of the atrium's own, and never a pace
+  pub readonly last_sensed_ms: Int,  // the last `AS` or `AR`, or else the mode's start
   pub readonly score: Score = 0,
   pub readonly is_racing: Bool = false,
 }
   claim if @is_racing { @score > 0 } else { @score < full_score }
 
 // A new watch acts as if the atrium had just beaten.
-pub fn RateWatch.new(now_ms: Int) -> RateWatch { RateWatch { last_beat_ms: now_ms } }
+pub fn RateWatch.new(now_ms: Int) -> RateWatch { RateWatch { last_sensed_ms: now_ms } }
 
 pub fn RateWatch.count_signal(edit self, now_ms: Int, is_refractory: Bool, settings: Settings) {
-  is_fast = settings.is_racing_interval(now_ms - @last_beat_ms)
-  @last_beat_ms = now_ms
+  is_fast = settings.is_racing_interval(now_ms - @last_sensed_ms)
+  @last_sensed_ms = now_ms
 
   // Blanking can hide one racing beat in every cycle, which makes the next one look slow. If that
   // canceled out the fast ones, the mode would never switch.
