@@ -44,7 +44,4 @@ pub fn Channel.blank(edit self, now_ms: Int, duration_ms: Int, noise_window_ms: 
   if @is_in_noise_window(now_ms, noise_window_ms) { @window_start_ms = @blanked_until_ms }
 }
 
-pub fn Channel.record_beat(edit self, now_ms: Int, blanking_ms: Int, noise_window_ms: Int) {
-  @last_beat_ms = now_ms
-  @blank(now_ms, blanking_ms, noise_window_ms)
-}
+pub fn Channel.record_beat(edit self, now_ms: Int) { @last_beat_ms = now_ms }

@@ -3,6 +3,10 @@
 // A cycle runs from one ventricular beat to the next, and has at most one atrial beat. In the
 // atrial modes it runs from one atrial beat to the next. Each timer is worked out from the time of
 // a beat and the cycle's settings.
+//
+// Each millisecond judges its signals, then decides its paces, and then lets its beats start their
+// timers. Of the other parts, pacemaker_tick has what it reports, pacemaker_rules the rules that
+// it's proved to follow, and pacemaker_proofs what's proved of longer runs.
 part pacemaker_proofs, pacemaker_rules, pacemaker_tick
 
 import ./channel { Channel, Verdict }
@@ -11,6 +15,9 @@ import ./rate_watch { RateWatch }
 import ./timing { Mode, Settings, is_faster_than, is_slower_than, max_blanking_ms }
 
 const safety_window_ms = 110
+
+// A ventricular beat starts the same timers whether it was sensed or paced.
+type Beat = sensed_atrial | paced_atrial | ventricular
 
 type Phase =
   | awaiting_atrium       // The cycle has had no atrial beat yet.
@@ -176,33 +183,28 @@ pub fn Pacemaker.step(edit self, signals: Pulses, next_settings: Settings) -> Ti
   mode = @settings.pacing_mode
   was_switched = @atrial_rate.is_racing
 
-  // A beat that ends the cycle starts its blanking by the new settings.
-  atrial_beat_settings = if mode.is_atrial() { next_settings } else { @settings }
   var tick = Tick {}
-  if signals.atrium { tick.atrial_signal = @hear_atrium(atrial_beat_settings) }
+  if signals.atrium { tick.atrial_signal = @hear_atrium() }
   if signals.ventricle { tick.ventricular_signal = @hear_ventricle() }
 
+  // An atrial beat can't bring a ventricular pace into its own millisecond, so its timers can wait.
   if tick.ventricular_signal != :believed {
-    tick.paces.atrium =
-      mode.paces_atrium and @phase is :awaiting_atrium and @now_ms >= @atrial_pace_due_ms()
-    if tick.paces.atrium { @pace_atrium(atrial_beat_settings) }
+    tick.paces.atrium = mode.paces_atrium
+      and tick.atrial_signal != :believed
+      and @phase is :awaiting_atrium
+      and @now_ms >= @atrial_pace_due_ms()
     tick.paces.ventricle = mode.paces_ventricle and @now_ms >= @ventricular_pace_due_ms()
   }
 
+  if tick.paces.atrium and mode is :ddd { @atrial_rate.count_pace() }
   tick.starts_mode_switch = @atrial_rate.is_racing and not was_switched
-  is_cycle_over = if mode.is_atrial() {
-    tick.atrial_signal == :believed or tick.paces.atrium
-  } else {
-    tick.ventricular_signal == :believed or tick.paces.ventricle
-  }
 
-  if is_cycle_over {
+  // The beats start their timers. The last of a cycle does so by the next cycle's settings.
+  if not mode.is_atrial() and tick.atrial_beat() is some(beat) { @await_ventricle(beat) }
+  last_beat = if mode.is_atrial() { tick.atrial_beat() } else { tick.ventricular_beat() }
+  if last_beat is some(beat) {
     tick.has_new_settings = next_settings != @settings
-    if next_settings.pacing_mode == mode {
-      @begin_cycle(next_settings)
-    } else {
-      @begin_mode(next_settings)
-    }
+    @begin_cycle(beat, next_settings)
   }
 
   // A new mode ends a switch, even one that began in this millisecond.
@@ -239,18 +241,11 @@ fn Pacemaker.ventricular_pace_due_ms(self) -> Int {
   }
 }
 
-fn Pacemaker.hear_atrium(edit self, beat_settings: Settings) -> Verdict {
-  proved require @ventricle.last_beat_ms < @now_ms
-
+fn Pacemaker.hear_atrium(edit self) -> Verdict {
   if not @settings.pacing_mode.senses_atrium { return :unsensed }
   is_refractory =
     @phase is not :awaiting_atrium or @now_ms < @cycle_start_ms() + @settings.atrial_refractory_ms
   verdict = @atrium.hear(@now_ms, is_refractory, @settings.noise_window_ms)
-  if verdict is :believed {
-    @atrium.record_beat(@now_ms, beat_settings.atrial_blanking_ms, beat_settings.noise_window_ms)
-    if @settings.pacing_mode is :ddd { @phase = :tracking }
-    if @settings.pacing_mode is :ddi { @phase = :at_lower_rate }
-  }
 
   // Most of a racing atrium's beats are refractory, so those have to count too.
   if @settings.pacing_mode is :ddd and verdict is :believed | :refractory {
@@ -278,38 +273,66 @@ fn Pacemaker.is_safety_window_open(self) -> Bool {
     and @now_ms < @atrium.last_beat_ms + safety_window_ms
 }
 
-fn Pacemaker.pace_atrium(edit self, beat_settings: Settings) {
-  proved require @ventricle.last_beat_ms < @now_ms and @settings.pacing_mode.paces_atrium
+// In a mode whose cycles run between ventricular beats, an atrial beat decides when the ventricle
+// is to be paced.
+fn Pacemaker.await_ventricle(edit self, beat: Beat) {
+  proved require beat is not :ventricular and @ventricle.last_beat_ms < @now_ms
+  proved require @settings.pacing_mode is :ddd | :ddi | :doo
 
-  @atrium.record_beat(@now_ms, beat_settings.atrial_blanking_ms, beat_settings.noise_window_ms)
-  @ventricle.blank(@now_ms, beat_settings.crosstalk_blanking_ms, beat_settings.noise_window_ms)
-  if @settings.pacing_mode is :ddd { @atrial_rate.count_pace() }
-  if @settings.pacing_mode.paces_ventricle {
-    @phase = if @settings.safety_pacing { :safety_window_opened } else { :at_lower_rate }
+  @phase = match beat {
+    :sensed_atrial if @mode() is :ddd => :tracking
+    :paced_atrial if @settings.safety_pacing => :safety_window_opened
+    else => :at_lower_rate
   }
+
+  @atrium.record_beat(@now_ms)
+  @start_blanking(beat)
 }
 
-// Starts the next cycle of the same mode. In an atrial mode, the beat has started its own timers.
-fn Pacemaker.begin_cycle(edit self, settings: Settings) {
-  proved require settings.pacing_mode == @settings.pacing_mode
+// Starts the next cycle, at the beat that ended the last.
+fn Pacemaker.begin_cycle(edit self, beat: Beat, settings: Settings) {
+  proved require beat is :ventricular or @settings.pacing_mode.is_atrial()
 
-  @settings = settings
-  if settings.pacing_mode.is_atrial() { return }
-  @ventricle.record_beat(@now_ms, settings.ventricular_blanking_ms, settings.noise_window_ms)
-  @atrium.blank(@now_ms, settings.far_field_blanking_ms, settings.noise_window_ms)
-  @phase = :awaiting_atrium
+  if settings.pacing_mode == @settings.pacing_mode {
+    @settings = settings
+    if beat is :ventricular {
+      @ventricle.record_beat(@now_ms)
+    } else {
+      @atrium.record_beat(@now_ms)
+    }
+
+    @phase = :awaiting_atrium
+  } else {
+    @begin_mode(settings)
+  }
+
+  @start_blanking(beat)
 }
 
 // Starts as if both chambers had just beaten, so no pace can come too soon after a beat that the
 // old mode didn't time. Only an atrial mode starts the blanking of the atrium's own beat.
 fn Pacemaker.begin_mode(edit self, settings: Settings) {
   @settings = settings
-  @ventricle.record_beat(@now_ms, settings.ventricular_blanking_ms, settings.noise_window_ms)
-  @atrium.record_beat(@now_ms, settings.far_field_blanking_ms, settings.noise_window_ms)
-  if settings.pacing_mode.is_atrial() {
-    @atrium.blank(@now_ms, settings.atrial_blanking_ms, settings.noise_window_ms)
-  }
-
+  @atrium.record_beat(@now_ms)
+  @ventricle.record_beat(@now_ms)
   @atrial_rate = RateWatch(@now_ms)
   @phase = :awaiting_atrium
+
+  @start_blanking(:ventricular)
+  if settings.pacing_mode.is_atrial() { @start_blanking(:sensed_atrial) }
+}
+
+fn Pacemaker.start_blanking(edit self, beat: Beat) {
+  window_ms = @settings.noise_window_ms
+  match beat {
+    :sensed_atrial => @atrium.blank(@now_ms, @settings.atrial_blanking_ms, window_ms)
+    :paced_atrial => {
+      @atrium.blank(@now_ms, @settings.atrial_blanking_ms, window_ms)
+      @ventricle.blank(@now_ms, @settings.crosstalk_blanking_ms, window_ms)
+    }
+    :ventricular => {
+      @atrium.blank(@now_ms, @settings.far_field_blanking_ms, window_ms)
+      @ventricle.blank(@now_ms, @settings.ventricular_blanking_ms, window_ms)
+    }
+  }
 }

@@ -10,6 +10,16 @@ pub data Tick {
   has_new_settings: Bool = false,
 }
 
+fn Tick.atrial_beat(self) -> Beat? {
+  if @paces.atrium { return :paced_atrial }
+  if @atrial_signal == :believed { :sensed_atrial } else { none }
+}
+
+fn Tick.ventricular_beat(self) -> Beat? {
+  if @paces.ventricle or @ventricular_signal == :believed { :ventricular } else { none }
+}
+
+// The claims use these, so that they share no helper with the code.
 spec fn Tick.has_atrial_beat(self) -> Bool { @paces.atrium or @atrial_signal == :believed }
 
 spec fn Tick.has_ventricular_beat(self) -> Bool {
