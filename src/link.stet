@@ -5,7 +5,7 @@
 import net
 import tasks
 import server/listener { Connection, EndReason }
-import ./protocol { header_size, max_request_size }
+import ./protocol { first_frame, frame_size }
 
 const max_silence = 60s
 const listen_interval = 100ms
@@ -27,16 +27,7 @@ fn Link.restart_minute(edit self) { @silence_deadline = Clock.monotonic() + max_
 
 pub fn Link.is_minute_up(self) -> Bool { Clock.monotonic() >= @silence_deadline }
 
-// Returns the body of the first frame in `input`, if all of it has arrived.
-fn first_frame(input: [u8]) -> [u8]? fails EndReason {
-  size = try input.be16(0)
-  if size > max_request_size { fail :too_long }
-  input.slice(header_size, header_size + Int(size))
-}
-
-fn has_frame(connection: Connection) -> Bool {
-  (first_frame(connection.buffered()) catch _ { none }) is not none
-}
+fn has_frame(connection: Connection) -> Bool { first_frame(connection.buffered()) is :whole(_) }
 
 // Waits between requests, until there's input to look at, `test` holds or the minute is up.
 pub fn Link.wait_for_input_or(
@@ -59,9 +50,14 @@ pub fn Link.wait_for_input_or(
 
 // Consumes the next frame and returns its body, if all of it has arrived.
 pub fn Link.take_frame(edit self, edit connection: Connection) -> List<u8>? fails EndReason {
-  body = copy (try first_frame(connection.buffered()))
-  connection.skip(header_size + body.size)
-  @heard_size = max(@heard_size - header_size - body.size, 0)
+  body = match first_frame(connection.buffered()) {
+    :whole(found) => copy found
+    :unfinished => return none
+    :too_long => fail :too_long
+  }
+
+  connection.skip(frame_size(body))
+  @heard_size = max(@heard_size - frame_size(body), 0)
   @is_answering = true
   @restart_minute()
   body
@@ -102,9 +98,9 @@ pub fn Link.flush(edit self, edit connection: Connection) fails EndReason {
 // though it has to wait for its turn.
 fn Link.listen(edit self, edit connection: Connection) fails EndReason {
   _ = connection.wait_for(never_woken, 0s, () => false)
-  while (first_frame(connection.buffered()[@heard_size..]) catch _ { none }) is some(body)
+  while first_frame(connection.buffered()[@heard_size..]) is :whole(body)
       and protocol.is_json(body) {
-    @heard_size += header_size + body.size
+    @heard_size += frame_size(body)
     @restart_minute()
   }
 }

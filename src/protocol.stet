@@ -4,8 +4,8 @@ import json { Json }
 import ./heart { BeatInterval, Milliseconds, NoiseInterval, Rhythm, Site }
 import ./timing { Changes, Mode, Parameters }
 
-pub const header_size = 2
-pub const max_request_size = 4096
+const header_size = 2
+const max_request_size = 4096
 
 pub type Request =
   | ping
@@ -84,6 +84,18 @@ pub fn frame(body: [u8]) -> List<u8> {
   bytes.put_be16(u16(body.size))
   bytes.extend(body)
   bytes
+}
+
+pub fn frame_size(body: [u8]) -> Int { header_size + body.size }
+
+pub type FirstFrame = whole(body: [u8]) | unfinished | too_long
+
+// Looks at the start of what a console has sent. A frame is too long as soon as its header says so.
+pub fn first_frame(input: [u8]) -> FirstFrame {
+  size = input.be16(0) else return :unfinished
+  if size > max_request_size { return :too_long }
+  body = input.slice(header_size, header_size + Int(size)) else return :unfinished
+  :whole(body)
 }
 
 pub fn Message.framed(self) -> List<u8> { frame(json.encode(self)) }
