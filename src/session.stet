@@ -59,23 +59,14 @@ pub fn handle_connection(edit connection: Connection) fails EndReason {
   session = Session { console: shared_bench.change(bench => bench.new_console_id()) }
   var feed = Feed(), link = Link()
   loop {
-    link.wait_for_input_or(edit connection, events_added, () => is_behind(feed))
-    if link.take_frame(edit connection) is some(body) {
+    if link.next_frame(edit connection, events_added, () => is_behind(feed)) is some(body) {
       // The client may be speaking some other protocol, so nothing more that it sends is run.
       if not protocol.is_json(body) {
-        link.send(edit connection, goodbye(:not_json))
+        link.reply(edit connection, goodbye(:not_json))
         return link.flush(edit connection)
       }
 
       answer(edit connection, edit link, edit feed, session.console, body)
-      link.mark_answered()
-    }
-
-    // A pulled cable closes nothing, so silence has to count as a dropped connection. But a request
-    // that was sent in time may take more reads to find.
-    if link.is_minute_up() {
-      if has_unread_input(connection.socket) { continue }
-      fail :idle
     }
 
     if is_behind(feed) {
@@ -83,8 +74,6 @@ pub fn handle_connection(edit connection: Connection) fails EndReason {
     }
   }
 }
-
-fn has_unread_input(socket: net.ConnId) -> Bool { Net.peek(socket) is :has_input }
 
 fn is_behind(feed: Feed) -> Bool { feed.next_seq is some(seq) and seq < end_of_log() }
 
@@ -117,6 +106,7 @@ fn answer(
 
   claim shared_bench.change.calls.size <= 1
   claim if succeeds { Link.send.calls.size == Feed.tell.calls.size + 1 }
+  claim if succeeds { Link.reply.calls.size == 1 }
 
   // A subscription begins and ends just when the console asks.
   claim if succeeds and protocol.parse_request(body) returns :subscribe {
@@ -133,7 +123,7 @@ fn answer(
 
   request = protocol.parse_request(body) catch refusal {
     send_events(edit connection, edit link, edit feed, end_of_log())
-    return link.send(edit connection, Message.error(refusal).framed())
+    return link.reply(edit connection, Message.error(refusal).framed())
   }
 
   (reply, end_seq) = shared_bench.change(bench => {
@@ -145,7 +135,7 @@ fn answer(
   send_events(edit connection, edit link, edit feed, end_seq)
   if request is :subscribe { feed.subscribe(end_seq) }
   if request is :unsubscribe { feed.unsubscribe() }
-  link.send(edit connection, reply.framed())
+  link.reply(edit connection, reply.framed())
 }
 
 // Sends a subscriber what it hasn't been told of the events before `end_seq`.

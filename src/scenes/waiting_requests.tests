@@ -136,6 +136,28 @@ test "a console that reads on without a word is kept only while a reply is on it
   })
 }
 
+test "reading stops keeping a console once its waiting requests have all been answered" {
+  set_time_limit(120s)
+  with_server(() => {
+    socket = connect_holder()
+    flood_for(5000)
+    write(socket, concat([frame(ping), frame(advance_by(1))]))
+    wait(1s)
+    read_until_ok(socket, 5001)
+
+    flood_for(60_000)
+    var received = List<u8>()
+    for _ in 0..58 {
+      wait(1s)
+      read_some(socket, edit received, twenty_events_size)
+    }
+
+    expect has_temporary_settings()
+    wait(3s)
+    expect not has_temporary_settings()
+  })
+}
+
 test "a console is kept for just as long as it sends whole requests, whatever it reads" (
   rounds: Rounds,
   ending: Ending,
