@@ -111,8 +111,8 @@ fn Link.has_fallen_silent(edit self, edit connection: Connection) -> Bool fails 
   @is_minute_up()
 }
 
-// Each new request restarts the minute, though it has to wait for its turn. Nothing counts from the
-// first frame that's too long or isn't JSON, since that one will end the connection.
+// Each new request restarts the minute, though it has to wait for its turn. This stops at a frame
+// that's too long or isn't JSON, since that one will end the connection.
 fn Link.listen(edit self, edit connection: Connection) fails EndReason {
   @read_without_waiting(edit connection)
   while first_frame(connection.buffered()[@heard_size..]) is :whole(body)

@@ -1,57 +1,6 @@
 // Checks the built server, for what a simulation can't show: real sockets, real time and load.
-import exec
-import json
 import net
-import settings
-import tasks
-import server/listener
-
-fn check(holds: Bool, expectation: Str) {
-  if not holds { panic("expected {expectation}") }
-}
-
-type Client { socket: net.Conn, connection: listener.Connection }
-
-fn Client.new(port: net.Port) -> Client {
-  socket = net.connect("127.0.0.1", port)
-  connection = listener.wrap_outgoing(socket.id(), 30s)
-  Client { socket, connection }
-}
-
-fn Client.receive(edit self) -> json.Doc {
-  size = @connection.read_exact(2).be16(0) else panic("a header has two bytes")
-  json.parse(@connection.read_exact(size))
-}
-
-// Sends a request that has to be accepted, and returns how many events came before its reply.
-fn Client.tell(edit self, request: Str) -> Int {
-  @connection.send(concat([u16(request.size).be_bytes(), request]))
-  var events = 0
-  loop {
-    kind = @receive().at("type").text()
-    if kind == "ok" { return events }
-    check(kind == "event", "an event or an ok, and not {kind}")
-    events += 1
-  }
-}
-
-// Returns the time of the next event with this label.
-fn Client.wait_for(edit self, label: Str) -> Int {
-  loop {
-    event = @receive()
-    if event.at("label").text() == label { return event.at("at_ms").int() }
-  }
-}
-
-fn with_server<E>(port: net.Port, clock: Str, scene: fn() fails E) {
-  program = Env.get("PROGRAM") else panic("PROGRAM isn't set")
-  command = exec.any_program(program, ["--listen", "127.0.0.1:{port}", "--clock", clock])
-  :started(server) = exec.start(command, exec.Start { output: :pipe, error: :inherit })
-    else panic("the server didn't start")
-  check(Exec.stream(server, :output)?.next() is not none, "the server to start")
-  scene()
-  check(exec.stop(server, :term, 10s) is :exited(0), "the server to stop cleanly")
-}
+import ./client { Client, check, first_port, with_server }
 
 // The longest advance of the noisiest heart, in the largest request, reaches every subscriber.
 fn check_largest_advance(port: net.Port) {
@@ -98,7 +47,7 @@ fn check_reconnecting(port: net.Port) {
 }
 
 fn main() {
-  port = settings.port("PORT") else panic("PORT isn't set")
+  port = first_port()
   with_server(port, "manual", () => check_largest_advance(port))
   with_server(port, "manual", () => check_reconnecting(port))
   with_server(port, "real", () => check_dropped_connection(port))
