@@ -59,18 +59,21 @@ pub fn Parameters.is_racing_interval(self, interval_ms: Int) -> Bool {
   interval_ms < ms_per_minute.ceil_div(@mode_switch_rate_bpm)
 }
 
-pub table Contradiction       | explanation: Str {
-  rates_crossed               | "lower_rate_bpm must be below upper_rate_bpm"
-  mode_switch_too_low         | "mode_switch_rate_bpm must be above upper_rate_bpm"
-  racing_unheard              | "atrial_blanking_ms plus noise_window_ms must be shorter than the mode switch rate's interval"
-  upper_rate_unreachable      | "av_delay_ms plus atrial_refractory_ms must fit in the upper rate's interval"
-  ventricle_always_refractory | "ventricular_refractory_ms must be shorter than the upper rate's interval"
-  av_delay_all_blanked        | "crosstalk_blanking_ms must be shorter than av_delay_ms"
-  noise_window_at_lower_rate  | "ventricular_blanking_ms plus noise_window_ms and av_delay_ms must fit in the lower rate's interval"
-  atrium_overblanked          | "atrial_blanking_ms plus noise_window_ms must fit in atrial_refractory_ms"
-  ventricle_overblanked       | "ventricular_blanking_ms plus noise_window_ms must fit in ventricular_refractory_ms"
-  far_field_past_atrial       | "far_field_blanking_ms plus noise_window_ms must fit in atrial_refractory_ms"
-  far_field_past_ventricular  | "far_field_blanking_ms plus noise_window_ms must fit in ventricular_refractory_ms"
+// Settings that have several of these are refused for the first. The last four are one idea: a
+// blanking period, and the noise window that may follow it, must fit in a refractory period, or a
+// real beat could be taken for noise.
+pub table Contradiction                                | explanation: Str {
+  rates_crossed                                        | "lower_rate_bpm must be below upper_rate_bpm"
+  mode_switch_too_low                                  | "mode_switch_rate_bpm must be above upper_rate_bpm"
+  racing_unheard                                       | "atrial_blanking_ms plus noise_window_ms must be shorter than the mode switch rate's interval"
+  upper_rate_unreachable                               | "av_delay_ms plus atrial_refractory_ms must fit in the upper rate's interval"
+  ventricle_always_refractory                          | "ventricular_refractory_ms must be shorter than the upper rate's interval"
+  av_delay_all_blanked                                 | "crosstalk_blanking_ms must be shorter than av_delay_ms"
+  noise_window_reaches_atrial_pace                     | "ventricular_blanking_ms plus noise_window_ms and av_delay_ms must fit in the lower rate's interval"
+  atrial_blanking_overruns_atrial_refractory           | "atrial_blanking_ms plus noise_window_ms must fit in atrial_refractory_ms"
+  ventricular_blanking_overruns_ventricular_refractory | "ventricular_blanking_ms plus noise_window_ms must fit in ventricular_refractory_ms"
+  far_field_blanking_overruns_atrial_refractory        | "far_field_blanking_ms plus noise_window_ms must fit in atrial_refractory_ms"
+  far_field_blanking_overruns_ventricular_refractory   | "far_field_blanking_ms plus noise_window_ms must fit in ventricular_refractory_ms"
 }
 
 // These compare rates by multiplying, so they don't share the code's rounding.
@@ -100,13 +103,15 @@ pub spec fn Parameters.has(self, contradiction: Contradiction) -> Bool {
       not is_faster_than(@upper_rate_bpm, @av_delay_ms + @atrial_refractory_ms - 1)
     :ventricle_always_refractory => not is_faster_than(@upper_rate_bpm, @ventricular_refractory_ms)
     :av_delay_all_blanked => @crosstalk_blanking_ms >= @av_delay_ms
-    :noise_window_at_lower_rate =>
+    :noise_window_reaches_atrial_pace =>
       is_slower_than(@lower_rate_bpm, @ventricular_blanking_ms + @noise_window_ms + @av_delay_ms)
-    :atrium_overblanked => @atrial_blanking_ms + @noise_window_ms > @atrial_refractory_ms
-    :ventricle_overblanked =>
+    :atrial_blanking_overruns_atrial_refractory =>
+      @atrial_blanking_ms + @noise_window_ms > @atrial_refractory_ms
+    :ventricular_blanking_overruns_ventricular_refractory =>
       @ventricular_blanking_ms + @noise_window_ms > @ventricular_refractory_ms
-    :far_field_past_atrial => @far_field_blanking_ms + @noise_window_ms > @atrial_refractory_ms
-    :far_field_past_ventricular =>
+    :far_field_blanking_overruns_atrial_refractory =>
+      @far_field_blanking_ms + @noise_window_ms > @atrial_refractory_ms
+    :far_field_blanking_overruns_ventricular_refractory =>
       @far_field_blanking_ms + @noise_window_ms > @ventricular_refractory_ms
   }
 }
@@ -138,15 +143,15 @@ pub fn contradiction_in(given: Parameters) -> Contradiction? {
   } else if given.crosstalk_blanking_ms >= given.av_delay_ms {
     :av_delay_all_blanked
   } else if ventricular_ms + given.av_delay_ms > given.lower_interval_ms() {
-    :noise_window_at_lower_rate
+    :noise_window_reaches_atrial_pace
   } else if atrial_ms > given.atrial_refractory_ms {
-    :atrium_overblanked
+    :atrial_blanking_overruns_atrial_refractory
   } else if ventricular_ms > given.ventricular_refractory_ms {
-    :ventricle_overblanked
+    :ventricular_blanking_overruns_ventricular_refractory
   } else if far_field_ms > given.atrial_refractory_ms {
-    :far_field_past_atrial
+    :far_field_blanking_overruns_atrial_refractory
   } else if far_field_ms > given.ventricular_refractory_ms {
-    :far_field_past_ventricular
+    :far_field_blanking_overruns_ventricular_refractory
   } else {
     none
   }

@@ -37,15 +37,18 @@ test "each contradiction begins at an exact value" {
 
 test "the noise window after blanking may close just as a refractory period ends, and no later" {
   (changes, contradiction) = each(
-    (Changes { atrial_blanking_ms: 200 }, Contradiction.atrium_overblanked),
-    (Changes { ventricular_blanking_ms: 200 }, Contradiction.ventricle_overblanked),
+    (Changes { atrial_blanking_ms: 200 }, Contradiction.atrial_blanking_overruns_atrial_refractory),
+    (
+      Changes { ventricular_blanking_ms: 200 },
+      Contradiction.ventricular_blanking_overruns_ventricular_refractory,
+    ),
     (
       Changes { far_field_blanking_ms: 200, ventricular_refractory_ms: 300 },
-      Contradiction.far_field_past_atrial,
+      Contradiction.far_field_blanking_overruns_atrial_refractory,
     ),
     (
       Changes { far_field_blanking_ms: 200, atrial_refractory_ms: 300 },
-      Contradiction.far_field_past_ventricular,
+      Contradiction.far_field_blanking_overruns_ventricular_refractory,
     ),
   )
   expect judge(Changes { ..changes, noise_window_ms: 50 }) is none
@@ -62,7 +65,7 @@ test "the ventricle's noise window may close just as an atrial pace is due, and 
   }
 
   expect judge(Changes { ..blanked, noise_window_ms: 50 }) is none
-  expect judge(Changes { ..blanked, noise_window_ms: 51 }) == :noise_window_at_lower_rate
+  expect judge(Changes { ..blanked, noise_window_ms: 51 }) == :noise_window_reaches_atrial_pace
 }
 
 test "changes are judged together" {
