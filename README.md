@@ -1,17 +1,20 @@
 # Bench pacemaker simulator
 
-An invented two-chamber pacemaker and a made-up heart, for testing a programming console with no
-patient involved. Over TCP, consoles program the pacemaker, disturb the heart, and read labeled
-events and counters. It isn't a medical device, or a model of any real one.
+This server simulates an invented two-chamber pacemaker and a made-up heart, so that you can test a
+programming console with no patient involved. A console is any program that connects to it over TCP.
+It can program the pacemaker, disturb the heart, and read labeled events and counters. The simulator
+isn't a medical device, or a model of any real one.
+
+## Running it
+
+Build the server and start it, from this folder:
 
     stet build
     tmp/main --listen 127.0.0.1:9000 --clock manual
 
-With `--clock manual`, time moves only when a console advances it, so a test repeats exactly.
-Without it, the heart beats in real time. All consoles share one bench, and nothing is saved.
-There's no sign-in, so listen only where every caller is trusted.
-
-This console speeds up the pacing, and stops the heart for two seconds:
+It prints `listening on 127.0.0.1:9000`. Leave it running, and open a second terminal. There, save
+this console as `console.py`, and run it with `python3 console.py`. It speeds up the pacing to 80 beats
+a minute, stops the heart for two seconds, and prints what the pacemaker does meanwhile.
 
 ```python
 import json, socket, struct
@@ -32,9 +35,25 @@ send(type="subscribe")
 send(type="temporary", lower_rate_bpm=80)
 send(type="pause", chamber="both", duration_ms=2000)
 send(type="advance", duration_ms=2000)
+print()
 ```
 
+It prints this line:
+
     850 AP, 1000 VP, 1000 SET, 1600 AP, 1750 VP,
+
+Each entry is a time in milliseconds and [an event's label](#events). The pacemaker paced the atrium,
+which is the upper chamber, at 850 ms (`AP`). It paced the ventricle, which is the lower one, at
+1000 ms (`VP`). That beat ended a cycle at the starting rate of 60 a minute, so the new rate took
+effect there (`SET`), and the next cycle took only 750 ms.
+
+All consoles share one bench, which is the pacemaker, the heart and their clock. So a second run
+carries on from 2000 ms, and prints other times. Nothing is saved: to start afresh, stop the server
+with Ctrl-C and start it again.
+
+With `--clock manual`, time moves only when a console advances it, so a test repeats exactly.
+Without it, the heart beats in real time. There's no sign-in, so listen only where every caller is
+trusted. The server exits with code 2 if an option is wrong, and with 1 if it can't listen.
 
 ## The protocol
 
@@ -127,7 +146,8 @@ In every mode, settings are contradictory unless all of these hold, where a rate
 - ventricular blanking + noise window ≤ ventricular refractory
 - far-field blanking + noise window ≤ each of the two refractory periods
 
-The refusal's `message` names the settings in one that doesn't hold.
+The refusal's `message` names the settings in one that doesn't hold. The last four keep a steady rhythm
+from being taken for noise, though they also refuse some settings that would have worked.
 
 ### Pacing modes
 
@@ -161,11 +181,29 @@ window is over still prevents it.
 
 ## What's proved, and what's tested
 
+What's proved holds for every input, and `stet prove` checks it. What's only tested has held for the
+inputs that `stet test --scripts` tries. Here a beat is a pace, or a signal that the pacemaker
+believed (`AS` or `VS`).
+
+### In short
+
+These are the four promises of [SPEC.md](SPEC.md):
+
+- **Pacing never exceeds the upper rate.** This is proved, to the millisecond, for each chamber and in
+  every mode. The rate is the active one, so a new rate only counts once it has taken effect.
+- **A signal in a blanking period never restarts a timer.** This is proved. The pacemaker is left
+  exactly as it would have been without that signal.
+- **Settings change together, between beats.** This is proved. They change at the beat that ends a
+  cycle, which comes within two seconds by the bench's clock.
+- **Temporary settings revert if the connection drops.** It's proved that they end when the server
+  finishes with their connection, and that the permanent ones then take effect like any other change.
+  It's only tested that the server notices a dead or silent connection, and that they end after a panic.
+
+The rest of this page gives all that's proved, and then [where the proofs stop](#where-the-proofs-stop).
+
 ### Proved
 
-Here a beat is a pace, or a signal that the pacemaker believed (`AS` or `VS`).
-
-Of the pacemaker, for every millisecond, whatever its signals, mode and settings
+These hold of the pacemaker in every millisecond, whatever its signals, mode and settings
 (`src/pacemaker.stet`, its parts `src/pacemaker_*.stet`, and `src/timing.stet`):
 
 - A chamber is never paced sooner after its last beat, or after a new mode's start, than the active
@@ -196,7 +234,7 @@ Of the pacemaker, for every millisecond, whatever its signals, mode and settings
   pace, for its refractory period, and for its blanking and then one noise window. These are measured
   from the ventricle's beat, or in `aai` from the atrium's.
 
-Of the bench, over its whole life (`src/bench.stet`, `src/bench_rates.stet`):
+These hold of the bench, over its whole life (`src/bench.stet`, `src/bench_rates.stet`):
 
 - The pacemaker runs once for each millisecond.
 - At the end of each cycle it takes up the temporary settings if there are any, and otherwise the
@@ -205,7 +243,7 @@ Of the bench, over its whole life (`src/bench.stet`, `src/bench_rates.stet`):
   sooner after its chamber's last beat than the active upper rate allows, even across a change of mode.
 - Each counter is the number of such events since the last `clear_counters`.
 
-Of a request, once it has been parsed (`src/commands.stet`):
+These hold of a request, once it has been parsed (`src/commands.stet`):
 
 - It's refused if it would leave contradictory settings, if temporary ones are in its way, or if it
   advances a real clock, and for no other reason. The code says which, and a refusal alters nothing.
@@ -213,7 +251,7 @@ Of a request, once it has been parsed (`src/commands.stet`):
   permanent settings. A console's `revert` ends its own temporary ones, and it can't alter another's.
 - `advance` moves the clock by just its duration. `status` and `counters` report the bench as it is.
 
-Of a connection (`src/session.stet`, `src/feed.stet`):
+These hold of a connection (`src/session.stet`, `src/feed.stet`):
 
 - No two connections are taken for the same console. When the server finishes with one, it ends that
   console's temporary settings and nobody else's.
@@ -238,8 +276,9 @@ Of a connection (`src/session.stet`, `src/feed.stet`):
   noticed, so that its temporary settings end, and that one which keeps sending requests isn't
   dropped. The same goes for sending events between requests, and for a real clock keeping the bench
   moving.
-- They begin with a parsed request, and end with the replies and events that are to be sent. JSON,
-  framing, the spelling of labels and modes, and the socket (`src/link.stet`) are only tested.
+- They begin with a parsed request, and end with the replies and events that are to be sent. JSON and
+  framing (`src/protocol.stet`), the spelling of labels and modes, and the socket (`src/link.stet`)
+  are only tested.
 - It's only tested that all connections share one bench, and that what a request does to it is kept,
   just once, for the next request.
 - They don't cover a panic. It's only tested that a console's temporary settings end after one.
@@ -249,5 +288,7 @@ The tests also compare every event of random sessions with those of a second pac
 on every call, not proved: that a request's numbers are in range, and that no subscriber is sent an event
 that hasn't happened yet.
 
-`slow/silence.stet` checks the minute of silence, and slow readers, on real sockets. It's too slow for
-`stet test --scripts`, and its first lines say how to run it.
+The tests in `src/scenes/` and `src/main.tests` run the whole server on a simulated network and clock,
+and `test/run.stet` runs the built one under load. `slow/silence.stet` checks the minute of silence,
+and slow readers, on real sockets. It's too slow for `stet test --scripts`, and its first lines say how
+to run it.
