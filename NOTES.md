@@ -2,7 +2,10 @@
 
 ## Open questions about the spec
 
-None.
+- Should a ping that follows a frame that isn't JSON ever keep a console? The rules on connections
+  below say no. But it does while the `goodbye` for that frame is stuck behind events that the console
+  hasn't read, so that console keeps its temporary settings for as long as it pings. The ticket that
+  found this allowed no change in behavior, so it's left for the owner.
 
 ## Rules that must always hold
 
